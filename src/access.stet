@@ -1,0 +1,45 @@
+// Who is calling, and what their role lets them do.
+import error
+import settings
+import server/auth
+import server/config
+import server/http { SignedIn }
+import server/verbs
+
+// These are labels and not ranks: a scientist's token can't do an observer's job.
+pub const observer_role = 1
+pub const scientist_role = 2
+
+// Each token stands for a name, and a name is one person however many tokens they have.
+pub type Roster { observers: config.Tokens, scientists: config.Tokens }
+
+pub fn read_roster() -> Roster {
+  observers = config.tokens_from_env("OBSERVER_TOKENS")
+  scientists = config.tokens_from_env("SCIENTIST_TOKENS")
+  if observers.overlaps(scientists) {
+    fail settings.invalid("OBSERVER_TOKENS", "has a token that's also in SCIENTIST_TOKENS")
+  }
+
+  Roster { observers, scientists }
+}
+
+pub fn Roster.sign_in(self, request: http.SignInRequest) -> auth.SignIn<Text> {
+  if auth.verify_token(request.bearer(), @scientists) is some(proof) {
+    return auth.by_proof(proof, scientist_role)
+  }
+
+  auth.by_proof(auth.verify_token(request.bearer(), @observers), observer_role)
+}
+
+pub check Observer { pub caller: SignedIn<Text> }
+
+pub Observer is verbs.Caller<Text> {
+  checks = ["observer"]
+  fn admit(take by: SignedIn<Text>, _given: (), edit _tx: verbs.NoDatabase) -> Observer {
+    if by.role != observer_role {
+      fail error.forbidden("Only an observer may do that.", code: "not_an_observer")
+    }
+
+    Observer { caller: by }
+  }
+}

@@ -1,0 +1,49 @@
+// The routes for filing and reading evidence.
+import error
+import json { Json }
+import server/http { Created, Reply, Request, Response }
+import server/verbs { Verbs }
+import ./access { Observer }
+import ./state { database, Evidence, Prose }
+
+// An observer's clock may be a little fast. A date that's further ahead is a mistake, and unrest
+// with such a date would block every downgrade until then.
+const max_clock_lead = 5m
+
+pub fn add_routes(edit router: http.Router<Text>) { router.write("POST /evidence", file) }
+
+data EvidenceView is Json {
+  id: Text,
+  observer: Text,
+  description: Text,
+  unrest: Bool,
+  observed_at: Moment,
+  reported_at: Moment,
+}
+
+fn view(id: Str, report: Evidence) -> EvidenceView {
+  Evidence { observer, description, is_unrest, observed_at, reported_at } = report
+  EvidenceView { id, observer, description, unrest: is_unrest, observed_at, reported_at }
+}
+
+data NewEvidence is Json { description: Prose, unrest: Bool, observed_at: Moment }
+
+fn file(observer: Observer, request: Request, new: NewEvidence) -> Response {
+  database.write(request, observer.caller, (state, tx) => {
+    if new.observed_at > tx.now + max_clock_lead {
+      fail error.with_field(error.bad_request("is in the future", code: "in_future"), "observed_at")
+    }
+
+    id = tx.new_id()
+    report = Evidence {
+      observer: tx.user_id,
+      description: new.description,
+      is_unrest: new.unrest,
+      observed_at: new.observed_at,
+      reported_at: tx.now,
+    }
+
+    state.file_evidence(id, report)
+    Created(view(id, report)).respond()
+  })
+}

@@ -1,0 +1,48 @@
+import server/scenarios { anonymous, day }
+import ./observatory { evidence_body, now, person, refusal, report, with_server }
+
+with scenarios
+
+test "a report says who saw what, when it happened and when it arrived" {
+  with_server(() => {
+    observed_at = now() - day * 400
+    reply = report(observed_at, unrest: true)
+    expect reply.status() == 201
+    expect reply.text_at("observer") == "olga" and reply.text_at("description") == "steam"
+    expect reply.json_at("unrest") == "true"
+    expect reply.text_at("observed_at") == "{observed_at}"
+    expect reply.is_time_near("reported_at", 0s)
+  })
+}
+
+test "only an observer files evidence" {
+  with_server(() => {
+    body = evidence_body(now(), unrest: false)
+    expect anonymous().post("/evidence", body).status() == 401
+    expect person("stranger").post("/evidence", body).status() == 401
+    expect refusal(person("ann").post("/evidence", body)) == "403 not_an_observer"
+  })
+}
+
+test "a report may be dated by a fast clock, but not in the future" {
+  with_server(() => {
+    expect report(now() + 5m, unrest: true).status() == 201
+    expect refusal(report(now() + 6m, unrest: true)) == "400 in_future"
+  })
+}
+
+test "a report has to be complete" {
+  with_server(() => {
+    for body in [
+      `{"description":"ash","observed_at":"2027-03-01T08:00:00Z"}`,
+      `{"description":"ash","unrest":true}`,
+      `{"description":"ash","unrest":true,"observed_at":"2027-03-01T08:00:00"}`,
+      `{"description":" ","unrest":true,"observed_at":"2027-03-01T08:00:00Z"}`,
+    ] {
+      expect person("olga").post("/evidence", body).status() == 400
+    }
+
+    expect person("olga").post("/evidence", evidence_body(now(), true, "a".repeat(4_001))).status()
+      == 400
+  })
+}

@@ -1,0 +1,41 @@
+// A volcano observatory's alert level, set by ballot. NOTES.md lists the rules that must always
+// hold, and `State.rules` in state.stet holds every change to them, whichever route makes it.
+
+import cores
+import settings
+import system
+import server/config
+import server/http
+import server/saved_state
+import ./access
+import ./evidence_routes
+import ./state { database }
+
+fn add_routes(edit router: http.Router<Text>) {
+  evidence_routes.add_routes(edit router)
+  router.health("/healthz", () => true)
+}
+
+fn main() {
+  system.private_file_modes()  // so that this machine's other users can't read what it saves
+  host = settings.host("HOST") else "127.0.0.1"
+  port = settings.port("PORT") else 8080
+  roster = access.read_roster()
+  http_config = http.Config { max_body: 65_536 }
+
+  // Check the settings first, since opening the data may upgrade it, and that can't be undone.
+  http_config.validate(host)
+  with saved_state.Store = database.open() {
+    cores.each(config.core_count(port), _ => {
+      http.serve(
+        host,
+        port,
+        http_config,
+        request => roster.sign_in(request),
+        http.coded_errors,
+        add_routes,
+        store: database.upkeep(),
+      )
+    })
+  }
+}

@@ -1,0 +1,40 @@
+// The observatory that the scenes run: its settings, its people and the requests that they send.
+import json
+import server/scenarios { Reply, TestClient, as_user, checkpoint }
+import ./main
+
+fn token(name: Str) -> Text { "{name}-0123456789abcdef" }
+
+pub fn tokens(names: [Str]) -> Text { names.map(name => "{name}:{token(name)}").join(",") }
+
+pub fn with_server(scene: fn()) {
+  scenarios.run(
+    main.main,
+    settings: [
+      "OBSERVER_TOKENS={tokens(["olga", "omar"])}",
+      "SCIENTIST_TOKENS={tokens(["ann", "bo", "cy"])}",
+    ],
+    scene,
+  )
+}
+
+pub fn person(name: Str) -> TestClient {
+  as_user(name).with_header("authorization", "Bearer {token(name)}")
+}
+
+pub fn now() -> Moment { Moment.from_ms(checkpoint().at) }
+
+pub fn evidence_body(observed_at: Moment, unrest: Bool, description: Str = "steam") -> Text {
+  json.object()
+    .put("description", description)
+    .put("unrest", unrest)
+    .put("observed_at", "{observed_at}")
+    .finish()
+}
+
+pub fn report(observed_at: Moment, unrest: Bool) -> Reply {
+  person("olga").post("/evidence", evidence_body(observed_at, unrest))
+}
+
+// The status and the error code, as in "409 decided".
+pub fn refusal(reply: Reply) -> Text { "{reply.status()} {reply.text_at("error")}" }
