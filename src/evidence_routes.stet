@@ -1,16 +1,21 @@
 // The routes for filing and reading evidence.
 import error
 import json { Json }
-import server/http { Created, Reply, Request, Response }
+import server/http { Created, Reply, Request, Response, SignedIn }
 import server/verbs { Verbs }
 import ./access { Observer }
+import ./paging { Paging }
 import ./state { database, Evidence, Prose }
 
 // An observer's clock may be a little fast. A date that's further ahead is a mistake, and unrest
 // with such a date would block every downgrade until then.
 const max_clock_lead = 5m
 
-pub fn add_routes(edit router: http.Router<Text>) { router.write("POST /evidence", file) }
+pub fn add_routes(edit router: http.Router<Text>) {
+  router.write("POST /evidence", file)
+  router.read("GET /evidence", list)
+  router.read("GET /evidence/:id", show)
+}
 
 data EvidenceView is Json {
   id: Text,
@@ -46,4 +51,21 @@ fn file(observer: Observer, request: Request, new: NewEvidence) -> Response {
     state.file_evidence(id, report)
     Created(view(id, report)).respond()
   })
+}
+
+data EvidencePage { evidence: List<EvidenceView>, next: Text? }
+EvidencePage is Json { writes_null = true }
+
+// The last report to arrive comes first, so a late one isn't buried among those already read.
+fn list(_: SignedIn<Text>, request: Request, paging: Paging) -> EvidencePage {
+  database.read(request, state => {
+    page = state.evidence.all()
+      .reversed()
+      .page(paging.from, paging.limit, (id, report) => view(id, report))
+    EvidencePage { evidence: page.items, next: page.next }
+  })
+}
+
+fn show(_: SignedIn<Text>, id: Str) -> EvidenceView {
+  view(id, error.found(database.state().evidence.get(id)))
 }

@@ -1,4 +1,4 @@
-import server/scenarios { anonymous, day }
+import server/scenarios { anonymous, day, power_loss, start }
 import ./observatory { evidence_body, now, person, refusal, report, with_server }
 
 with scenarios
@@ -44,5 +44,32 @@ test "a report has to be complete" {
 
     expect person("olga").post("/evidence", evidence_body(now(), true, "a".repeat(4_001))).status()
       == 400
+  })
+}
+
+test "evidence is listed in pages, and the last to arrive is first" {
+  with_server(() => {
+    ids = [1h, 2h, 3h].map(age => report(now() - age, unrest: false).text_at("id"))
+    first = person("ann").get("/evidence?limit=2")
+    expect first.int_at("evidence.size") == 2
+    expect first.text_at("evidence.0.id") == ids[2] and first.text_at("evidence.1.id") == ids[1]
+
+    second = person("omar").get("/evidence?limit=2&from={first.text_at("next")}")
+    expect second.text_at("evidence.0.id") == ids[0] and second.json_at("next") == "null"
+    expect anonymous().get("/evidence").status() == 401
+  })
+}
+
+test "a report is saved once for each idempotency key, and outlasts a power failure" {
+  with_server(() => {
+    olga = person("olga").with_header("idempotency-key", "k")
+    body = evidence_body(now(), unrest: true)
+    filed = olga.post("/evidence", body)
+    power_loss()
+    start([])
+    expect olga.post("/evidence", body).body == filed.body
+    expect person("ann").get("/evidence").int_at("evidence.size") == 1
+    expect person("ann").get("/evidence/{filed.text_at("id")}").body == filed.body
+    expect person("ann").get("/evidence/nothing").status() == 404
   })
 }
