@@ -23,6 +23,8 @@ pub fn read_roster() -> Roster {
   Roster { observers, scientists }
 }
 
+pub fn Roster.scientist_names(self) -> List<Text> { @scientists.names() }
+
 pub fn Roster.sign_in(self, request: http.SignInRequest) -> auth.SignIn<Text> {
   if auth.verify_token(request.bearer(), @scientists) is some(proof) {
     return auth.by_proof(proof, scientist_role)

@@ -6,13 +6,17 @@ import settings
 import system
 import server/config
 import server/http
+import server/rules
 import server/saved_state
 import ./access
 import ./evidence_routes
+import ./level_routes
+import ./setup
 import ./state { database }
 
 fn add_routes(edit router: http.Router<Text>) {
   evidence_routes.add_routes(edit router)
+  level_routes.add_routes(edit router)
   router.health("/healthz", () => true)
 }
 
@@ -21,11 +25,13 @@ fn main() {
   host = settings.host("HOST") else "127.0.0.1"
   port = settings.port("PORT") else 8080
   roster = access.read_roster()
+  policy = setup.read_policy(roster.scientist_names())
   http_config = http.Config { max_body: 65_536 }
 
   // Check the settings first, since opening the data may upgrade it, and that can't be undone.
   http_config.validate(host)
   with saved_state.Store = database.open() {
+    database.change(rules.no_caller(), (state, _) => state.adopt(policy))
     cores.each(config.core_count(port), _ => {
       http.serve(
         host,

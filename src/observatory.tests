@@ -7,15 +7,18 @@ fn token(name: Str) -> Text { "{name}-0123456789abcdef" }
 
 pub fn tokens(names: [Str]) -> Text { names.map(name => "{name}:{token(name)}").join(",") }
 
+pub fn usual_settings() -> List<Text> {
+  [
+    "OBSERVER_TOKENS={tokens(["olga", "omar"])}",
+    "SCIENTIST_TOKENS={tokens(["ann", "bo", "cy"])}",
+    "QUORUM=2",
+    "QUIET_PERIOD=24h",
+  ]
+}
+
 pub fn with_server(scene: fn()) {
-  scenarios.run(
-    main.main,
-    settings: [
-      "OBSERVER_TOKENS={tokens(["olga", "omar"])}",
-      "SCIENTIST_TOKENS={tokens(["ann", "bo", "cy"])}",
-    ],
-    scene,
-  )
+  settings = usual_settings()
+  scenarios.run(main.main, settings: settings.map(setting => setting[..]), scene)
 }
 
 pub fn person(name: Str) -> TestClient {

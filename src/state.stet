@@ -2,6 +2,7 @@
 import server/saved_state { Tx }
 import server/store
 import ./access
+import ./policy { Level, Policy }
 
 pub type Prose = Text
   where not it.is_blank() and it.size <= 4_000, "must be 1 to 4,000 bytes, and not blank"
@@ -15,16 +16,32 @@ pub data Evidence {
 }
 
 // Ids come from `Tx.new_id`, so rows are in the order that they were added.
-pub type State { pub readonly evidence: store.Table<Text, Evidence> = store.Table() }
+pub type State {
+  pub readonly level: Level = :normal,
+  // A copy of the settings, so that the rules can read them. Each start replaces it.
+  pub readonly policy: Policy = Policy { quorum: 1, quiet_period: 0s, scientists: Set() },
+  // When the latest unrest in `evidence` happened.
+  pub readonly last_unrest: Moment? = none,
+  pub readonly evidence: store.Table<Text, Evidence> = store.Table(),
+}
+
 pub State is store.Tables
 
 pub const database = saved_state.Database<State>.new()
 
-pub fn State.file_evidence(edit self, id: Str, report: Evidence) { @evidence.insert(id, report) }
+pub fn State.adopt(edit self, policy: Policy) { @policy = policy }
+
+pub fn State.file_evidence(edit self, id: Str, report: Evidence) {
+  @evidence.insert(id, report)
+  if report.is_unrest {
+    @last_unrest = max(@last_unrest else report.observed_at, report.observed_at)
+  }
+}
 
 pub State is saved_state.Stored {
   fn rules(before: State, after: State, edit tx: Tx) {
-    State { evidence } = after  // A new field won't compile until it's listed here.
+    // A new field won't compile until it's listed here.
+    State { level: _, policy: _, last_unrest: _, evidence } = after
 
     tx.guard_rule("evidence stays on record", evidence.all_old_rows(before.evidence, _ => false))
 

@@ -1,0 +1,41 @@
+// The routes that show the alert level, and what it takes to change it.
+import json { Json }
+import time
+import server/http { Anyone, SignedIn }
+import server/verbs { Verbs }
+import ./policy { Level }
+import ./state { database }
+
+pub fn add_routes(edit router: http.Router<Text>) {
+  router.read("GET /level", show_level)
+  router.read("GET /policy", show_policy)
+}
+
+data LevelView { level: Level }
+LevelView is Json { writes_null = true }
+
+// The level is public, so this needs no token, and names nobody.
+fn show_level(_: Anyone) -> LevelView { LevelView { level: database.state().level } }
+
+data PolicyView {
+  levels: List<Level>,
+  scientists: List<Text>,
+  quorum: Int,
+  quiet_period_seconds: time.Seconds,
+  last_unrest: Moment?,
+  downgrades_blocked_until: Moment?,
+}
+
+PolicyView is Json { writes_null = true }
+
+fn show_policy(_: SignedIn<Text>) -> PolicyView {
+  state = database.state()
+  PolicyView {
+    levels: Level.all,
+    scientists: state.policy.scientists.keys().sorted(),
+    quorum: state.policy.quorum,
+    quiet_period_seconds: state.policy.quiet_period,
+    last_unrest: state.last_unrest,
+    downgrades_blocked_until: state.policy.blocked_until(state.last_unrest, Clock.now()),
+  }
+}

@@ -1,0 +1,25 @@
+// Reads the policy from the operator's settings.
+import settings
+import unicode
+import ./policy { Policy }
+
+// The quorum and the quiet period have no defaults, since the observatory has to choose them.
+pub fn read_policy(scientists: [Text]) -> Policy {
+  names = Set.of(scientists)
+
+  // Votes are counted by name, so "Ann" and "ann" would let one person count twice.
+  if Set.of(scientists.map(name => unicode.name_key(name))).size < names.size {
+    fail settings.invalid("SCIENTIST_TOKENS", "spells one name in two ways")
+  }
+
+  quorum = settings.int("QUORUM", min: 1) else fail settings.invalid("QUORUM", "is required")
+  if quorum > names.size {
+    fail settings.invalid("QUORUM", "is more than the {names.size} scientists in SCIENTIST_TOKENS")
+  }
+
+  quiet_period =
+    settings.duration("QUIET_PERIOD") else fail settings.invalid("QUIET_PERIOD", "is required")
+  if quiet_period == 0s { fail settings.invalid("QUIET_PERIOD", "can't be zero") }
+
+  Policy { quorum, quiet_period, scientists: names }
+}
