@@ -45,3 +45,16 @@ pub Observer is verbs.Caller<Text> {
     Observer { caller: by }
   }
 }
+
+pub check Scientist { pub caller: SignedIn<Text> }
+
+pub Scientist is verbs.Caller<Text> {
+  checks = ["scientist"]
+  fn admit(take by: SignedIn<Text>, _given: (), edit _tx: verbs.NoDatabase) -> Scientist {
+    if by.role != scientist_role {
+      fail error.forbidden("Only a duty scientist may do that.", code: "not_a_scientist")
+    }
+
+    Scientist { caller: by }
+  }
+}

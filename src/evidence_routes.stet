@@ -5,7 +5,8 @@ import server/http { Created, Reply, Request, Response, SignedIn }
 import server/verbs { Verbs }
 import ./access { Observer }
 import ./paging { Paging }
-import ./state { database, Evidence, Prose }
+import ./prose { Prose }
+import ./state { database, Evidence }
 
 // An observer's clock may be a little fast. A date that's further ahead is a mistake, and unrest
 // with such a date would block every downgrade until then.

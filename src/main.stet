@@ -9,12 +9,14 @@ import server/http
 import server/rules
 import server/saved_state
 import ./access
+import ./ballot_routes
 import ./evidence_routes
 import ./level_routes
 import ./setup
 import ./state { database }
 
 fn add_routes(edit router: http.Router<Text>) {
+  ballot_routes.add_routes(edit router)
   evidence_routes.add_routes(edit router)
   level_routes.add_routes(edit router)
   router.health("/healthz", () => true)

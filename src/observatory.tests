@@ -39,5 +39,14 @@ pub fn report(observed_at: Moment, unrest: Bool) -> Reply {
   person("olga").post("/evidence", evidence_body(observed_at, unrest))
 }
 
+pub fn propose(name: Str, level: Str) -> Reply {
+  person(name).post("/ballots", json.object().put("level", level).put("reason", "tremor").finish())
+}
+
+// Has Ann propose a level, and returns the ballot's id.
+pub fn open_ballot(level: Str) -> Text { propose("ann", level).text_at("id") }
+
+pub fn shown(id: Str) -> Reply { person("olga").get("/ballots/{id}") }
+
 // The status and the error code, as in "409 decided".
 pub fn refusal(reply: Reply) -> Text { "{reply.status()} {reply.text_at("error")}" }

@@ -2,10 +2,10 @@
 import server/saved_state { Tx }
 import server/store
 import ./access
+import ./ballot { Ballot, Proposal }
 import ./policy { Level, Policy }
-
-pub type Prose = Text
-  where not it.is_blank() and it.size <= 4_000, "must be 1 to 4,000 bytes, and not blank"
+import ./prose { Prose }
+import ./refusal { Refusal }
 
 pub data Evidence {
   observer: Text,
@@ -23,6 +23,7 @@ pub type State {
   // When the latest unrest in `evidence` happened.
   pub readonly last_unrest: Moment? = none,
   pub readonly evidence: store.Table<Text, Evidence> = store.Table(),
+  pub readonly ballots: store.Table<Text, Ballot> = store.Table(),
 }
 
 pub State is store.Tables
@@ -38,10 +39,23 @@ pub fn State.file_evidence(edit self, id: Str, report: Evidence) {
   }
 }
 
+fn State.pending_ids(self) -> List<Text> { @ballots.all().keys() }
+
+// Each level has at most one pending ballot, so that its supporters aren't split between two.
+pub fn State.propose(edit self, id: Str, proposer: Str, to: Level, reason: Prose, now: Moment) {
+  if to == @level { fail Refusal.same_level }
+  if @pending_ids().any(other => @ballots.get(other)?.proposal.to == to) {
+    fail Refusal.already_proposed
+  }
+
+  proposal = Proposal { from: @level, to, proposer, reason, proposed_at: now }
+  @ballots.insert(id, Ballot { proposal })
+}
+
 pub State is saved_state.Stored {
   fn rules(before: State, after: State, edit tx: Tx) {
     // A new field won't compile until it's listed here.
-    State { level: _, policy: _, last_unrest: _, evidence } = after
+    State { level: _, policy: _, last_unrest: _, evidence, ballots: _ } = after
 
     tx.guard_rule("evidence stays on record", evidence.all_old_rows(before.evidence, _ => false))
 
