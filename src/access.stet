@@ -1,10 +1,10 @@
 // Who is calling, and what their role lets them do.
-import error
 import settings
 import server/auth
 import server/config
 import server/http { SignedIn }
 import server/verbs
+import ./refusal { Refusal }
 
 // These are labels and not ranks: a scientist's token can't do an observer's job.
 pub const observer_role = 1
@@ -38,9 +38,7 @@ pub check Observer { pub caller: SignedIn<Text> }
 pub Observer is verbs.Caller<Text> {
   checks = ["observer"]
   fn admit(take by: SignedIn<Text>, _given: (), edit _tx: verbs.NoDatabase) -> Observer {
-    if by.role != observer_role {
-      fail error.forbidden("Only an observer may do that.", code: "not_an_observer")
-    }
+    if by.role != observer_role { fail Refusal.not_an_observer.to_error() }
 
     Observer { caller: by }
   }
@@ -51,9 +49,7 @@ pub check Scientist { pub caller: SignedIn<Text> }
 pub Scientist is verbs.Caller<Text> {
   checks = ["scientist"]
   fn admit(take by: SignedIn<Text>, _given: (), edit _tx: verbs.NoDatabase) -> Scientist {
-    if by.role != scientist_role {
-      fail error.forbidden("Only a duty scientist may do that.", code: "not_a_scientist")
-    }
+    if by.role != scientist_role { fail Refusal.not_a_scientist.to_error() }
 
     Scientist { caller: by }
   }

@@ -1,7 +1,50 @@
 // One ballot, from its proposal to its decision.
-import ./policy { Level }
+import ./policy { Level, Policy, Quorum }
 import ./prose { Prose }
+import ./refusal { Refusal }
 
 pub data Proposal { from: Level, to: Level, proposer: Text, reason: Prose, proposed_at: Moment }
 
-pub data Ballot { proposal: Proposal }
+pub data Vote { scientist: Text, is_in_favor: Bool, cast_at: Moment }
+
+pub type Outcome = carried | rejected | superseded
+
+// This keeps the quorum, since the policy may change later.
+pub data Decision { outcome: Outcome, at: Moment, quorum: Quorum }
+
+pub data Ballot {
+  proposal: Proposal,
+  votes: Map<Text, Vote> = Map(),  // The votes that count, by scientist, so that each has one.
+  decision: Decision? = none,
+}
+
+pub fn Ballot.is_pending(self) -> Bool { @decision is none }
+
+pub fn Ballot.has_carried(self) -> Bool { @decision?.outcome == :carried }
+
+pub fn Ballot.is_downgrade(self) -> Bool { @proposal.to.is_below(@proposal.from) }
+
+pub fn Ballot.in_favor(self) -> Int { @votes.count((_, vote) => vote.is_in_favor) }
+
+pub fn Ballot.against(self) -> Int { @votes.count((_, vote) => not vote.is_in_favor) }
+
+pub fn Ballot.decide(edit self, outcome: Outcome, policy: Policy, now: Moment) {
+  require @is_pending()
+
+  @decision = Decision { outcome, at: now, quorum: policy.quorum }
+}
+
+// Counts the vote in place of the scientist's last one, and decides the ballot if it can. Only a
+// vote in favor carries a ballot, so the level is never lowered without someone asking for it then.
+pub fn Ballot.cast(edit self, vote: Vote, policy: Policy, last_unrest: Moment?) {
+  if not @is_pending() { fail Refusal.decided }
+  if not policy.scientists.has(vote.scientist) { fail Refusal.not_a_scientist }
+
+  @votes[vote.scientist] = vote
+  is_blocked = @is_downgrade() and not policy.is_quiet(last_unrest, vote.cast_at)
+  if vote.is_in_favor and @in_favor() >= policy.quorum and not is_blocked {
+    @decide(:carried, policy, vote.cast_at)
+  } else if policy.scientists.size - @against() < policy.quorum {
+    @decide(:rejected, policy, vote.cast_at)
+  }
+}

@@ -1,12 +1,12 @@
 // Why a well-formed request can't be done. A case's name is the error code that the client gets.
 import error
 
-pub type Refusal = same_level | already_proposed
-
-pub fn Refusal.to_error(self) -> error.Error {
-  match self {
-    :same_level => error.conflict("The alert is already at that level.", code: "{self}")
-    :already_proposed =>
-      error.conflict("A ballot for that level is pending. Vote on that one.", code: "{self}")
-  }
+pub table Refusal  | status: u16 | message: Literal {
+  not_an_observer  | 403         | "Only an observer may do that."
+  not_a_scientist  | 403         | "Only a duty scientist may do that."
+  same_level       | 409         | "The alert is already at that level."
+  already_proposed | 409         | "A ballot for that level is pending. Vote on that one."
+  decided          | 409         | "The ballot has been decided."
 }
+
+pub fn Refusal.to_error(self) -> error.Error { error.new(@status, "{@message}", code: "{self}") }
