@@ -1,10 +1,11 @@
-// The routes for proposing a level, and for reading ballots.
+// The routes for proposing a level, voting on it and reading ballots.
 import error
 import json { Json }
 import server/http { Created, Reply, Request, Response, SignedIn }
 import server/verbs { Verbs }
 import ./access { Scientist }
-import ./ballot { Ballot, Proposal }
+import ./ballot { Vote }
+import ./ballot_view { BallotView, view }
 import ./paging { Paging }
 import ./policy { Level }
 import ./prose { Prose }
@@ -12,27 +13,14 @@ import ./state { database, State }
 
 pub fn add_routes(edit router: http.Router<Text>) {
   router.write("POST /ballots", create)
+  router.write("POST /ballots/:id/votes", vote)
   router.read("GET /ballots", list)
   router.read("GET /ballots/:id", show)
 }
 
-data BallotView {
-  id: Text,
-  from_level: Level,
-  level: Level,
-  proposer: Text,
-  reason: Text,
-  proposed_at: Moment,
+fn view_by_id(state: State, id: Str, now: Moment) -> BallotView {
+  view(state, id, error.found(state.ballots.get(id)), now)
 }
-
-BallotView is Json { writes_null = true }
-
-fn view(id: Str, ballot: Ballot) -> BallotView {
-  Proposal { from, to, proposer, reason, proposed_at } = ballot.proposal
-  BallotView { id, from_level: from, level: to, proposer, reason, proposed_at }
-}
-
-fn view_by_id(state: State, id: Str) -> BallotView { view(id, error.found(state.ballots.get(id))) }
 
 data NewBallot is Json { level: Level, reason: Prose }
 
@@ -43,7 +31,17 @@ fn create(scientist: Scientist, request: Request, new: NewBallot) -> Response {
       fail refusal.to_error()
     }
 
-    Created(view_by_id(state, id)).respond()
+    Created(view_by_id(state, id, tx.now)).respond()
+  })
+}
+
+data NewVote is Json { in_favor: Bool }
+
+fn vote(scientist: Scientist, request: Request, id: Str, new: NewVote) -> Response {
+  database.write(request, scientist.caller, (state, tx) => {
+    cast = Vote { scientist: tx.user_id, is_in_favor: new.in_favor, cast_at: tx.now }
+    state.vote(id, cast) catch refusal { fail refusal.to_error() }
+    http.json_of(200, view_by_id(state, id, tx.now))
   })
 }
 
@@ -51,11 +49,13 @@ data BallotPage { ballots: List<BallotView>, next: Text? }
 BallotPage is Json { writes_null = true }
 
 fn list(_: SignedIn<Text>, request: Request, paging: Paging) -> BallotPage {
+  now = Clock.now()
   database.read(request, state => {
     newest_first = state.ballots.all().reversed()
-    page = newest_first.page(paging.from, paging.limit, (id, ballot) => view(id, ballot))
+    page =
+      newest_first.page(paging.from, paging.limit, (id, ballot) => view(state, id, ballot, now))
     BallotPage { ballots: page.items, next: page.next }
   })
 }
 
-fn show(_: SignedIn<Text>, id: Str) -> BallotView { view_by_id(database.state(), id) }
+fn show(_: SignedIn<Text>, id: Str) -> BallotView { view_by_id(database.state(), id, Clock.now()) }

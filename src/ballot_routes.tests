@@ -1,5 +1,8 @@
-import server/scenarios { anonymous }
-import ./observatory { open_ballot, person, propose, refusal, shown, with_server }
+import server/scenarios { anonymous, day, wait }
+import ./observatory {
+  cast, move_to, now, open_ballot, public_level, report, person, propose, refusal, shown,
+  with_server,
+}
 
 with scenarios
 
@@ -33,5 +36,64 @@ test "ballots for different levels run side by side, but not two for one level" 
     listed = person("olga").get("/ballots")
     expect listed.int_at("ballots.size") == 2
     expect listed.text_at("ballots.0.id") == warning and listed.text_at("ballots.1.id") == watch
+  })
+}
+
+test "the level rises with the vote that makes a quorum, and not before" {
+  with_server(() => {
+    _ = report(now(), unrest: true)
+    id = open_ballot("warning")
+    for _ in 0..2 {
+      first = cast("ann", id)
+      expect first.text_at("status") == "pending" and first.int_at("in_favor") == 1
+    }
+
+    expect public_level() == "normal"
+    expect cast("bo", id).text_at("status") == "carried"
+    expect public_level() == "warning" and anonymous().get("/level").is_time_near("since", 0s)
+    expect refusal(cast("cy", id, in_favor: false)) == "409 decided"
+  })
+}
+
+test "only a scientist votes, and only on a ballot that exists" {
+  with_server(() => {
+    expect refusal(cast("olga", open_ballot("watch"))) == "403 not_a_scientist"
+    expect refusal(cast("ann", "nothing")) == "404 not_found"
+  })
+}
+
+test "a rejected level can be proposed again" {
+  with_server(() => {
+    id = open_ballot("watch")
+    _ = cast("bo", id, in_favor: false)
+    expect cast("cy", id, in_favor: false).text_at("status") == "rejected"
+    expect public_level() == "normal" and propose("ann", "watch").status() == 201
+  })
+}
+
+test "a ballot that carries supersedes its competitors" {
+  with_server(() => {
+    advisory = open_ballot("advisory")
+    _ = cast("cy", advisory)
+    _ = move_to("warning")
+    expect shown(advisory).text_at("status") == "superseded"
+    expect refusal(cast("bo", advisory)) == "409 decided" and public_level() == "warning"
+  })
+}
+
+test "a downgrade waits for the quiet period, and then for a vote in favor" {
+  with_server(() => {
+    _ = move_to("watch")
+    unrest = now() - 23h
+    _ = report(unrest, unrest: true)
+    id = open_ballot("normal")
+    _ = cast("ann", id)
+    blocked = cast("bo", id)
+    expect blocked.text_at("status") == "pending"
+    expect blocked.text_at("blocked_until") == "{unrest + day}"
+
+    wait(1h)
+    expect shown(id).json_at("blocked_until") == "null" and public_level() == "watch"
+    expect cast("bo", id).text_at("status") == "carried" and public_level() == "normal"
   })
 }

@@ -11,11 +11,16 @@ pub fn add_routes(edit router: http.Router<Text>) {
   router.read("GET /policy", show_policy)
 }
 
-data LevelView { level: Level }
+data LevelView { level: Level, since: Moment? }
 LevelView is Json { writes_null = true }
 
 // The level is public, so this needs no token, and names nobody.
-fn show_level(_: Anyone) -> LevelView { LevelView { level: database.state().level } }
+fn show_level(_: Anyone) -> LevelView {
+  state = database.state()
+  id = state.set_by else return LevelView { level: state.level, since: none }
+  decision = state.ballots.get(id)?.decision else panic("the ballot that set the level is decided")
+  LevelView { level: state.level, since: decision.at }
+}
 
 data PolicyView {
   levels: List<Level>,

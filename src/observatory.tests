@@ -1,6 +1,6 @@
 // The observatory that the scenes run: its settings, its people and the requests that they send.
 import json
-import server/scenarios { Reply, TestClient, as_user, checkpoint }
+import server/scenarios { Reply, TestClient, anonymous, as_user, checkpoint }
 import ./main
 
 fn token(name: Str) -> Text { "{name}-0123456789abcdef" }
@@ -47,6 +47,20 @@ pub fn propose(name: Str, level: Str) -> Reply {
 pub fn open_ballot(level: Str) -> Text { propose("ann", level).text_at("id") }
 
 pub fn shown(id: Str) -> Reply { person("olga").get("/ballots/{id}") }
+
+pub fn cast(name: Str, id: Str, in_favor: Bool = true) -> Reply {
+  person(name).post("/ballots/{id}/votes", json.object().put("in_favor", in_favor).finish())
+}
+
+// Proposes a level and carries it, and returns the ballot's id.
+pub fn move_to(level: Str) -> Text {
+  id = open_ballot(level)
+  _ = cast("ann", id)
+  expect cast("bo", id).text_at("status") == "carried"
+  id
+}
+
+pub fn public_level() -> Text { anonymous().get("/level").text_at("level") }
 
 // The status and the error code, as in "409 decided".
 pub fn refusal(reply: Reply) -> Text { "{reply.status()} {reply.text_at("error")}" }

@@ -1,5 +1,6 @@
 // These tests break each rule in `State.rules` on purpose. The routes never do, so nothing else
 // would notice if a rule were weakened or removed.
+import ./ballot { Decision }
 
 const noon = Moment.from_seconds(1_800_014_400)
 
@@ -32,4 +33,62 @@ test "evidence is filed by the observer that it names" {
   expect as_olga(State {}, state => state.file_evidence("e", seen(noon, true))) == ""
   expect broken_rule(State {}, name, role, state => state.file_evidence("e", seen(noon, true)))
     == "evidence is filed by the observer that it names"
+}
+
+fn as_bo(before: State, make_edit: fn(edit State)) -> Text {
+  broken_rule(before, "bo", access.scientist_role, make_edit)
+}
+
+fn yes(scientist: Str) -> Vote { Vote { scientist, is_in_favor: true, cast_at: noon } }
+
+// The level is watch, and ballot "b" has one of the two votes that it needs.
+fn half_way(to: Level) -> State {
+  var state = State { level: :watch }
+  state.adopt(Policy { quorum: 2, quiet_period: 24h, scientists: Set.of(["ann", "bo", "cy"]) })
+  state.propose("b", "ann", to, "tremor", noon)
+  state.vote("b", yes("ann"))
+  state
+}
+
+// Carries ballot "b" with these further votes, whatever they add up to.
+fn force(edit state: State, to: Level, votes: [Vote]) {
+  _ = state.ballots.update("b", ballot => {
+    for vote in votes { ballot.votes[vote.scientist] = vote }
+    ballot.decision = Decision { outcome: :carried, at: noon, quorum: 2 }
+  })
+
+  state.level = to
+  state.set_by = "b"
+}
+
+test "the level changes only with a quorum" {
+  (before, rule) = (half_way(:warning), "the level changes only with a quorum")
+  against = Vote { ..yes("bo"), is_in_favor: false }
+  expect as_bo(before, state => force(edit state, :warning, [yes("bo")])) == ""
+  expect as_bo(before, state => state.level = :warning) == rule
+  expect as_bo(before, state => force(edit state, :warning, [against])) == rule
+  expect as_bo(before, state => force(edit state, :normal, [yes("bo")])) == rule
+  expect as_olga(before, state => force(edit state, :warning, [yes("olga")])) == rule
+}
+
+test "a vote is cast by the scientist that it counts for" {
+  expect as_bo(half_way(:warning), state => force(edit state, :warning, [yes("cy")]))
+    == "a vote is cast by the scientist that it counts for"
+}
+
+test "the level is lowered only after a quiet period" {
+  (age, rule) = each((24h, ""), (24h - 1us, "the level is lowered only after a quiet period"))
+  var before = half_way(:normal)
+  before.file_evidence("e", seen(noon - age, true))
+  expect as_bo(before, state => force(edit state, :normal, [yes("bo")])) == rule
+}
+
+test "a decided ballot never changes" {
+  var before = half_way(:warning)
+  before.vote("b", yes("bo"))
+  rule = "a decided ballot never changes"
+  expect as_bo(before, state => state.ballots.remove("b")) == rule
+  expect as_bo(before, state => {
+    _ = state.ballots.update("b", ballot => ballot.votes.clear())
+  }) == rule
 }

@@ -1,0 +1,54 @@
+// A ballot as clients see it.
+import json { Json }
+import ./ballot { Ballot, Proposal, Vote }
+import ./policy { Level }
+import ./state { State }
+
+pub data VoteView is Json { scientist: Text, in_favor: Bool, cast_at: Moment }
+
+pub fn view_vote(vote: Vote) -> VoteView {
+  VoteView { scientist: vote.scientist, in_favor: vote.is_in_favor, cast_at: vote.cast_at }
+}
+
+pub data BallotView {
+  id: Text,
+  status: Text,
+  from_level: Level,
+  level: Level,
+  proposer: Text,
+  reason: Text,
+  proposed_at: Moment,
+  quorum: Int,
+  in_favor: Int,
+  against: Int,
+  votes: List<VoteView>,
+  blocked_until: Moment?,
+  decided_at: Moment?,
+}
+
+pub BallotView is Json { writes_null = true }
+
+// A decided ballot takes nothing from the state or the clock, so it always looks the same.
+pub fn view(state: State, id: Str, ballot: Ballot, now: Moment) -> BallotView {
+  Proposal { from, to, proposer, reason, proposed_at } = ballot.proposal
+  needs_quiet = ballot.is_pending() and ballot.is_downgrade()
+  BallotView {
+    id,
+    status: if ballot.decision is some(decision) { decision.outcome.name } else { "pending" },
+    from_level: from,
+    level: to,
+    proposer,
+    reason,
+    proposed_at,
+    quorum: ballot.decision?.quorum else state.policy.quorum,
+    in_favor: ballot.in_favor(),
+    against: ballot.against(),
+    votes: ballot.votes.map((_, vote) => view_vote(vote)),
+    blocked_until: if needs_quiet {
+      state.policy.blocked_until(state.last_unrest, now)
+    } else {
+      none
+    },
+    decided_at: ballot.decision?.at,
+  }
+}
