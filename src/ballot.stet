@@ -5,7 +5,8 @@ import ./refusal { Refusal }
 
 pub data Proposal { from: Level, to: Level, proposer: Text, reason: Prose, proposed_at: Moment }
 
-pub data Vote { scientist: Text, is_in_favor: Bool, cast_at: Moment }
+// A vote names its round, so one that was sent before a ballot reopened can't pass for a fresh one.
+pub data Vote { scientist: Text, round: Int, is_in_favor: Bool, cast_at: Moment }
 
 pub type Outcome = carried | rejected | superseded
 
@@ -14,6 +15,8 @@ pub data Decision { outcome: Outcome, at: Moment, quorum: Quorum }
 
 pub data Ballot {
   proposal: Proposal,
+  round: Int = 1,
+  reopened_by: Text? = none,       // The evidence that began this round.
   votes: Map<Text, Vote> = Map(),  // The votes that count, by scientist, so that each has one.
   decision: Decision? = none,
 }
@@ -39,6 +42,7 @@ pub fn Ballot.decide(edit self, outcome: Outcome, policy: Policy, now: Moment) {
 pub fn Ballot.cast(edit self, vote: Vote, policy: Policy, last_unrest: Moment?) {
   if not @is_pending() { fail Refusal.decided }
   if not policy.scientists.has(vote.scientist) { fail Refusal.not_a_scientist }
+  if vote.round != @round { fail Refusal.wrong_round }
 
   @votes[vote.scientist] = vote
   is_blocked = @is_downgrade() and not policy.is_quiet(last_unrest, vote.cast_at)
@@ -46,5 +50,15 @@ pub fn Ballot.cast(edit self, vote: Vote, policy: Policy, last_unrest: Moment?) 
     @decide(:carried, policy, vote.cast_at)
   } else if policy.scientists.size - @against() < policy.quorum {
     @decide(:rejected, policy, vote.cast_at)
+  }
+}
+
+// Starts a new round if the evidence predates any vote. All the votes go, even those that it
+// doesn't predate, since none of the voters had seen it.
+pub fn Ballot.reopen_if_late(edit self, evidence_id: Str, observed_at: Moment) {
+  if @is_pending() and @votes.any((_, vote) => observed_at < vote.cast_at) {
+    @votes.clear()
+    @round += 1
+    @reopened_by = evidence_id
   }
 }

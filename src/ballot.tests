@@ -11,11 +11,11 @@ fn proposed(from: Level, to: Level) -> Ballot {
 }
 
 fn yes(scientist: Str, cast_at: Moment = noon) -> Vote {
-  Vote { scientist, is_in_favor: true, cast_at }
+  Vote { scientist, round: 1, is_in_favor: true, cast_at }
 }
 
 fn no(scientist: Str, cast_at: Moment = noon) -> Vote {
-  Vote { scientist, is_in_favor: false, cast_at }
+  Vote { scientist, round: 1, is_in_favor: false, cast_at }
 }
 
 // Casts the votes on a new ballot, when the last unrest was at noon.
@@ -53,4 +53,19 @@ test "a downgrade takes a quorum, and a vote in favor after the quiet period" {
 test "a stranger can't vote, and nobody can once it's decided" {
   expect outcome(:normal, :watch, [yes("olga")]) fails :not_a_scientist
   expect outcome(:normal, :watch, [yes("ann"), yes("bo"), no("ann")]) fails :decided
+}
+
+test "evidence reopens a ballot only if it predates a vote" {
+  (observed_at, round, votes_left) =
+    each((noon - 1us, 2, 0), (noon + 1h - 1us, 2, 0), (noon + 1h, 1, 2))
+  var ballot = proposed(:normal, :watch)
+  for vote in [yes("ann"), no("bo", noon + 1h)] { ballot.cast(vote, two_of_four, none) }
+  ballot.reopen_if_late("e", observed_at)
+  expect ballot.round == round and ballot.votes.size == votes_left
+}
+
+test "a ballot with no votes has nothing to reopen" {
+  var ballot = proposed(:normal, :watch)
+  ballot.reopen_if_late("e", noon - 1h)
+  expect ballot == proposed(:normal, :watch)
 }

@@ -35,11 +35,17 @@ fn create(scientist: Scientist, request: Request, new: NewBallot) -> Response {
   })
 }
 
-data NewVote is Json { in_favor: Bool }
+data NewVote is Json { round: Int, in_favor: Bool }
 
 fn vote(scientist: Scientist, request: Request, id: Str, new: NewVote) -> Response {
   database.write(request, scientist.caller, (state, tx) => {
-    cast = Vote { scientist: tx.user_id, is_in_favor: new.in_favor, cast_at: tx.now }
+    cast = Vote {
+      scientist: tx.user_id,
+      round: new.round,
+      is_in_favor: new.in_favor,
+      cast_at: tx.now,
+    }
+
     state.vote(id, cast) catch refusal { fail refusal.to_error() }
     http.json_of(200, view_by_id(state, id, tx.now))
   })

@@ -97,3 +97,61 @@ test "a downgrade waits for the quiet period, and then for a vote in favor" {
     expect cast("bo", id).text_at("status") == "carried" and public_level() == "normal"
   })
 }
+
+test "late evidence of either kind reopens every pending ballot for fresh votes" {
+  unrest = each(true, false)
+  with_server(() => {
+    ids = [open_ballot("watch"), open_ballot("warning")]
+    for id in ids { _ = cast("ann", id) }
+    wait(10m)
+    late = report(now() - 1h, unrest).text_at("id")
+    for id in ids {
+      reopened = shown(id)
+      expect reopened.int_at("round") == 2 and reopened.text_at("reopened_by") == late
+      expect reopened.int_at("votes.size") == 0
+    }
+
+    expect refusal(cast("bo", ids[0], round: 1)) == "409 wrong_round"
+    expect cast("bo", ids[0], round: 2).text_at("status") == "pending"
+    expect cast("ann", ids[0], round: 2).text_at("status") == "carried"
+  })
+}
+
+test "unrest that's reported late blocks a pending downgrade" {
+  with_server(() => {
+    _ = move_to("watch")
+    id = open_ballot("advisory")
+    _ = cast("ann", id)
+    _ = report(now() - 23h, unrest: true)
+    for name in ["ann", "bo", "cy"] {
+      expect cast(name, id, round: 2).text_at("status") == "pending"
+    }
+
+    expect public_level() == "watch"
+  })
+}
+
+test "unrest after the last vote blocks a downgrade without reopening it" {
+  with_server(() => {
+    _ = move_to("watch")
+    id = open_ballot("advisory")
+    _ = cast("ann", id)
+    wait(10m)
+    _ = report(now() - 1m, unrest: true)
+    blocked = cast("bo", id)
+    expect blocked.int_at("in_favor") == 2 and blocked.text_at("status") == "pending"
+  })
+}
+
+test "late evidence leaves a decided ballot alone, and counts against the next" {
+  with_server(() => {
+    _ = move_to("warning")
+    decided = move_to("watch")
+    was = shown(decided).body
+    _ = report(now() - 1h, unrest: true)
+    expect shown(decided).body == was and public_level() == "watch"
+
+    next = open_ballot("normal")
+    for name in ["ann", "bo"] { expect cast(name, next).text_at("status") == "pending" }
+  })
+}

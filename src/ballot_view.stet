@@ -4,10 +4,15 @@ import ./ballot { Ballot, Proposal, Vote }
 import ./policy { Level }
 import ./state { State }
 
-pub data VoteView is Json { scientist: Text, in_favor: Bool, cast_at: Moment }
+pub data VoteView is Json { scientist: Text, round: Int, in_favor: Bool, cast_at: Moment }
 
 pub fn view_vote(vote: Vote) -> VoteView {
-  VoteView { scientist: vote.scientist, in_favor: vote.is_in_favor, cast_at: vote.cast_at }
+  VoteView {
+    scientist: vote.scientist,
+    round: vote.round,
+    in_favor: vote.is_in_favor,
+    cast_at: vote.cast_at,
+  }
 }
 
 pub data BallotView {
@@ -18,6 +23,8 @@ pub data BallotView {
   proposer: Text,
   reason: Text,
   proposed_at: Moment,
+  round: Int,
+  reopened_by: Text?,
   quorum: Int,
   in_favor: Int,
   against: Int,
@@ -40,6 +47,8 @@ pub fn view(state: State, id: Str, ballot: Ballot, now: Moment) -> BallotView {
     proposer,
     reason,
     proposed_at,
+    round: ballot.round,
+    reopened_by: ballot.reopened_by,
     quorum: ballot.decision?.quorum else state.policy.quorum,
     in_favor: ballot.in_favor(),
     against: ballot.against(),

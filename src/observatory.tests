@@ -48,8 +48,11 @@ pub fn open_ballot(level: Str) -> Text { propose("ann", level).text_at("id") }
 
 pub fn shown(id: Str) -> Reply { person("olga").get("/ballots/{id}") }
 
-pub fn cast(name: Str, id: Str, in_favor: Bool = true) -> Reply {
-  person(name).post("/ballots/{id}/votes", json.object().put("in_favor", in_favor).finish())
+pub fn cast(name: Str, id: Str, in_favor: Bool = true, round: Int = 1) -> Reply {
+  person(name).post(
+    "/ballots/{id}/votes",
+    json.object().put("round", round).put("in_favor", in_favor).finish(),
+  )
 }
 
 // Proposes a level and carries it, and returns the ballot's id.

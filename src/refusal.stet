@@ -8,6 +8,7 @@ pub table Refusal  | status: u16 | message: Literal {
   same_level       | 409         | "The alert is already at that level."
   already_proposed | 409         | "A ballot for that level is pending. Vote on that one."
   decided          | 409         | "The ballot has been decided."
+  wrong_round      | 409         | "The ballot is in another round. Read it and its evidence, and vote again."
 }
 
 pub fn Refusal.to_error(self) -> error.Error { error.new(@status, "{@message}", code: "{self}") }

@@ -46,6 +46,10 @@ pub fn State.file_evidence(edit self, id: Str, report: Evidence) {
   if report.is_unrest {
     @last_unrest = max(@last_unrest else report.observed_at, report.observed_at)
   }
+
+  for ballot_id in @pending_ids() {
+    _ = @ballots.update(ballot_id, ballot => ballot.reopen_if_late(id, report.observed_at))
+  }
 }
 
 pub fn State.pending_ids(self) -> List<Text> {
@@ -100,6 +104,14 @@ pub State is saved_state.Stored {
       or not (last_unrest is some(unrest) and tx.now - unrest < before.policy.quiet_period)
     tx.guard_rule("the level is lowered only after a quiet period", was_quiet)
 
+    votes_are_fresh = evidence.all_new_values(
+      before.evidence,
+      report => report.observed_at,
+      observed_at => not has_pending_vote_since(after, observed_at),
+    )
+
+    tx.guard_rule("new evidence leaves no pending vote that it predates", votes_are_fresh)
+
     decided_is_final = ballots.all_old_rows(before.ballots, ballot => ballot.decision is none)
     tx.guard_rule("a decided ballot never changes", decided_is_final)
 
@@ -133,4 +145,9 @@ fn has_only_own_votes(was: Ballot?, now: Ballot?, user: Str) -> Bool {
   ballot.votes.all(
     (name, vote) => name == user or (was is some(earlier) and earlier.votes.get(name) == vote)
   )
+}
+
+fn has_pending_vote_since(state: State, time: Moment) -> Bool {
+  pending = state.ballots.all_with_key(it => it.status, "pending").values()
+  pending.any(ballot => ballot.votes.any((_, vote) => vote.cast_at > time))
 }

@@ -39,12 +39,15 @@ fn as_bo(before: State, make_edit: fn(edit State)) -> Text {
   broken_rule(before, "bo", access.scientist_role, make_edit)
 }
 
-fn yes(scientist: Str) -> Vote { Vote { scientist, is_in_favor: true, cast_at: noon } }
+fn yes(scientist: Str) -> Vote {
+  Vote { scientist, round: 1, is_in_favor: true, cast_at: noon }
+}
 
 // The level is watch, and ballot "b" has one of the two votes that it needs.
-fn half_way(to: Level) -> State {
+fn half_way(to: Level, unrest: Moment = noon - 100h) -> State {
   var state = State { level: :watch }
   state.adopt(Policy { quorum: 2, quiet_period: 24h, scientists: Set.of(["ann", "bo", "cy"]) })
+  state.file_evidence("first", seen(unrest, true))
   state.propose("b", "ann", to, "tremor", noon)
   state.vote("b", yes("ann"))
   state
@@ -78,9 +81,15 @@ test "a vote is cast by the scientist that it counts for" {
 
 test "the level is lowered only after a quiet period" {
   (age, rule) = each((24h, ""), (24h - 1us, "the level is lowered only after a quiet period"))
-  var before = half_way(:normal)
-  before.file_evidence("e", seen(noon - age, true))
+  before = half_way(:normal, unrest: noon - age)
   expect as_bo(before, state => force(edit state, :normal, [yes("bo")])) == rule
+}
+
+test "new evidence leaves no pending vote that it predates" {
+  (before, late) = (half_way(:warning), seen(noon - 1us, false))
+  expect as_olga(before, state => state.file_evidence("e", late)) == ""
+  expect as_olga(before, state => state.evidence.insert("e", late))
+    == "new evidence leaves no pending vote that it predates"
 }
 
 test "a decided ballot never changes" {
