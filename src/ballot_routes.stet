@@ -5,7 +5,7 @@ import server/http { Created, Reply, Request, Response, SignedIn }
 import server/verbs { Verbs }
 import ./access { Scientist }
 import ./ballot { Vote }
-import ./ballot_view { BallotView, view }
+import ./ballot_view { BallotView, VoteView, view, view_vote }
 import ./paging { Paging }
 import ./policy { Level }
 import ./prose { Prose }
@@ -16,6 +16,7 @@ pub fn add_routes(edit router: http.Router<Text>) {
   router.write("POST /ballots/:id/votes", vote)
   router.read("GET /ballots", list)
   router.read("GET /ballots/:id", show)
+  router.read("GET /ballots/:id/votes", list_votes)
 }
 
 fn view_by_id(state: State, id: Str, now: Moment) -> BallotView {
@@ -46,7 +47,7 @@ fn vote(scientist: Scientist, request: Request, id: Str, new: NewVote) -> Respon
       cast_at: tx.now,
     }
 
-    state.vote(id, cast) catch refusal { fail refusal.to_error() }
+    state.vote(id, tx.new_id(), cast) catch refusal { fail refusal.to_error() }
     http.json_of(200, view_by_id(state, id, tx.now))
   })
 }
@@ -65,3 +66,15 @@ fn list(_: SignedIn<Text>, request: Request, paging: Paging) -> BallotPage {
 }
 
 fn show(_: SignedIn<Text>, id: Str) -> BallotView { view_by_id(database.state(), id, Clock.now()) }
+
+data VotePage { votes: List<VoteView>, next: Text? }
+VotePage is Json { writes_null = true }
+
+fn list_votes(_: SignedIn<Text>, request: Request, id: Str, paging: Paging) -> VotePage {
+  database.read(request, state => {
+    if not state.ballots.has(id) { fail error.not_found() }
+    newest_first = state.votes.all().under(id).reversed()
+    page = newest_first.page(paging.from, paging.limit, (_, cast) => view_vote(cast))
+    VotePage { votes: page.items, next: page.next }
+  })
+}

@@ -155,3 +155,24 @@ test "late evidence leaves a decided ballot alone, and counts against the next" 
     for name in ["ann", "bo"] { expect cast(name, next).text_at("status") == "pending" }
   })
 }
+
+test "a vote that no longer counts stays on record" {
+  with_server(() => {
+    _ = cast("cy", open_ballot("warning"))
+    id = open_ballot("watch")
+    _ = cast("ann", id, in_favor: false)
+    _ = cast("ann", id)
+    _ = report(now() - 1h, unrest: false)
+    _ = cast("bo", id, round: 2)
+
+    record = person("olga").get("/ballots/{id}/votes")
+    votes = List.filled_by(record.int_at("votes.size"), at => {
+      ["scientist", "round", "in_favor"]
+        .map(field => record.json_at("votes.{at}.{field}"))
+        .join(" ")
+    })
+
+    expect votes == [`"bo" 2 true`, `"ann" 1 true`, `"ann" 1 false`]
+    expect person("olga").get("/ballots/nothing/votes").status() == 404
+  })
+}

@@ -33,6 +33,8 @@ pub type State {
   pub readonly last_unrest: Moment? = none,
   pub readonly evidence: store.Table<Text, Evidence> = store.Table(),
   pub readonly ballots: store.Table<Text, Ballot, store.InMemory, BallotIndexes> = store.Table(),
+  // Every vote that was accepted, even if it no longer counts, by its ballot's id and its own.
+  pub readonly votes: store.Table<(Text, Text), Vote> = store.Table(),
 }
 
 pub State is store.Tables
@@ -67,10 +69,11 @@ pub fn State.propose(edit self, id: Str, proposer: Str, to: Level, reason: Prose
   @ballots.insert(id, Ballot { proposal })
 }
 
-pub fn State.vote(edit self, id: Str, vote: Vote) {
+pub fn State.vote(edit self, id: Str, vote_id: Str, vote: Vote) {
   var ballot = @ballots.get(id) else fail Refusal.not_found
   ballot.cast(vote, @policy, @last_unrest)
   @ballots.put(id, ballot)
+  @votes.insert((id, vote_id), vote)
   if ballot.has_carried() {
     @level = ballot.proposal.to
     @set_by = id
@@ -89,7 +92,7 @@ fn State.supersede_pending(edit self, now: Moment) {
 pub State is saved_state.Stored {
   fn rules(before: State, after: State, edit tx: Tx) {
     // A new field won't compile until it's listed here.
-    State { level, set_by: _, policy: _, last_unrest, evidence, ballots } = after
+    State { level, set_by: _, policy: _, last_unrest, evidence, ballots, votes } = after
 
     has_quorum = level == before.level or was_carried_by_quorum(before, after)
     tx.guard_rule("the level changes only with a quorum", has_quorum)
@@ -116,6 +119,7 @@ pub State is saved_state.Stored {
     tx.guard_rule("a decided ballot never changes", decided_is_final)
 
     tx.guard_rule("evidence stays on record", evidence.all_old_rows(before.evidence, _ => false))
+    tx.guard_rule("votes stay on record", votes.all_old_rows(before.votes, _ => false))
 
     own_reports = evidence.all_new_values(
       before.evidence,

@@ -49,7 +49,7 @@ fn half_way(to: Level, unrest: Moment = noon - 100h) -> State {
   state.adopt(Policy { quorum: 2, quiet_period: 24h, scientists: Set.of(["ann", "bo", "cy"]) })
   state.file_evidence("first", seen(unrest, true))
   state.propose("b", "ann", to, "tremor", noon)
-  state.vote("b", yes("ann"))
+  state.vote("b", "v1", yes("ann"))
   state
 }
 
@@ -94,10 +94,16 @@ test "new evidence leaves no pending vote that it predates" {
 
 test "a decided ballot never changes" {
   var before = half_way(:warning)
-  before.vote("b", yes("bo"))
+  before.vote("b", "v2", yes("bo"))
   rule = "a decided ballot never changes"
   expect as_bo(before, state => state.ballots.remove("b")) == rule
   expect as_bo(before, state => {
     _ = state.ballots.update("b", ballot => ballot.votes.clear())
   }) == rule
+}
+
+test "votes stay on record" {
+  (before, rule) = (half_way(:warning), "votes stay on record")
+  expect as_bo(before, state => state.votes.remove(("b", "v1"))) == rule
+  expect as_bo(before, state => state.votes.put(("b", "v1"), yes("bo"))) == rule
 }
