@@ -8,7 +8,7 @@ pub data Proposal { from: Level, to: Level, proposer: Text, reason: Prose, propo
 // A vote names its round, so one that was sent before a ballot reopened can't pass for a fresh one.
 pub data Vote { scientist: Text, round: Int, is_in_favor: Bool, cast_at: Moment }
 
-pub type Outcome = carried | rejected | superseded
+pub type Outcome = carried | rejected | superseded | withdrawn
 
 // This keeps the quorum, since the policy may change later.
 pub data Decision { outcome: Outcome, at: Moment, quorum: Quorum }
@@ -61,4 +61,10 @@ pub fn Ballot.reopen_if_late(edit self, evidence_id: Str, observed_at: Moment) {
     @round += 1
     @reopened_by = evidence_id
   }
+}
+
+pub fn Ballot.withdraw(edit self, scientist: Str, policy: Policy, now: Moment) {
+  if scientist != @proposal.proposer { fail Refusal.not_the_proposer }
+  if not @is_pending() { fail Refusal.decided }
+  @decide(:withdrawn, policy, now)
 }

@@ -14,6 +14,7 @@ import ./state { database, State }
 pub fn add_routes(edit router: http.Router<Text>) {
   router.write("POST /ballots", create)
   router.write("POST /ballots/:id/votes", vote)
+  router.write("POST /ballots/:id/withdraw", withdraw)
   router.read("GET /ballots", list)
   router.read("GET /ballots/:id", show)
   router.read("GET /ballots/:id/votes", list_votes)
@@ -48,6 +49,13 @@ fn vote(scientist: Scientist, request: Request, id: Str, new: NewVote) -> Respon
     }
 
     state.vote(id, tx.new_id(), cast) catch refusal { fail refusal.to_error() }
+    http.json_of(200, view_by_id(state, id, tx.now))
+  })
+}
+
+fn withdraw(scientist: Scientist, request: Request, id: Str) -> Response {
+  database.write(request, scientist.caller, (state, tx) => {
+    state.withdraw(id, tx.user_id, tx.now) catch refusal { fail refusal.to_error() }
     http.json_of(200, view_by_id(state, id, tx.now))
   })
 }

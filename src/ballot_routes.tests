@@ -176,3 +176,18 @@ test "a vote that no longer counts stays on record" {
     expect person("olga").get("/ballots/nothing/votes").status() == 404
   })
 }
+
+test "only its proposer withdraws a ballot, and only while it's pending" {
+  with_server(() => {
+    id = open_ballot("watch")
+    path = "/ballots/{id}/withdraw"
+    _ = cast("bo", id)
+    expect refusal(person("bo").post(path, "")) == "403 not_the_proposer"
+    expect person("ann").post(path, "").text_at("status") == "withdrawn"
+    expect refusal(cast("cy", id)) == "409 decided" and public_level() == "normal"
+
+    carried = move_to("watch")
+    expect refusal(person("ann").post("/ballots/{carried}/withdraw", "")) == "409 decided"
+    expect refusal(person("ann").post("/ballots/nothing/withdraw", "")) == "404 not_found"
+  })
+}

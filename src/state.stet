@@ -81,6 +81,12 @@ pub fn State.vote(edit self, id: Str, vote_id: Str, vote: Vote) {
   }
 }
 
+pub fn State.withdraw(edit self, id: Str, scientist: Str, now: Moment) {
+  var ballot = @ballots.get(id) else fail Refusal.not_found
+  ballot.withdraw(scientist, @policy, now)
+  @ballots.put(id, ballot)
+}
+
 // These were proposed from a level that no longer holds, so what was a raise may now be a
 // downgrade.
 fn State.supersede_pending(edit self, now: Moment) {
