@@ -1,6 +1,6 @@
-import server/scenarios { anonymous, day, wait }
+import server/scenarios { anonymous, day, start, wait }
 import ./observatory {
-  cast, move_to, now, open_ballot, public_level, report, person, propose, refusal, shown,
+  cast, move_to, now, open_ballot, public_level, report, person, propose, refusal, shown, tokens,
   with_server,
 }
 
@@ -189,5 +189,44 @@ test "only its proposer withdraws a ballot, and only while it's pending" {
     carried = move_to("watch")
     expect refusal(person("ann").post("/ballots/{carried}/withdraw", "")) == "409 decided"
     expect refusal(person("ann").post("/ballots/nothing/withdraw", "")) == "404 not_found"
+  })
+}
+
+test "a scientist with two tokens counts once" {
+  with_server(() => {
+    start(["SCIENTIST_TOKENS={tokens(["ann", "bo"])},ann:spare-0123456789abcdef"])
+    id = open_ballot("watch")
+    _ = cast("ann", id)
+    expect cast("spare", id).int_at("in_favor") == 1 and public_level() == "normal"
+  })
+}
+
+test "a scientist who is renamed or goes off duty stops counting, except where it's decided" {
+  with_server(() => {
+    decided = move_to("advisory")
+    was = shown(decided).body
+    id = open_ballot("watch")
+    _ = cast("ann", id)
+    _ = cast("cy", id, in_favor: false)
+
+    start(["SCIENTIST_TOKENS={tokens(["anna", "bo", "cy"])}"])
+    expect cast("ann", id).status() == 401
+    renamed = cast("anna", id)
+    expect renamed.int_at("in_favor") == 1 and renamed.int_at("against") == 1
+    expect public_level() == "advisory" and shown(decided).body == was
+  })
+}
+
+test "a new quorum applies to pending ballots, from their next vote" {
+  with_server(() => {
+    decided = move_to("advisory")
+    id = open_ballot("watch")
+    _ = cast("ann", id)
+
+    start(["QUORUM=3"])
+    expect cast("bo", id).text_at("status") == "pending" and shown(decided).int_at("quorum") == 2
+
+    start(["QUORUM=2"])
+    expect public_level() == "advisory" and cast("bo", id).text_at("status") == "carried"
   })
 }

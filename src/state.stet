@@ -41,7 +41,14 @@ pub State is store.Tables
 
 pub const database = saved_state.Database<State>.new()
 
-pub fn State.adopt(edit self, policy: Policy) { @policy = policy }
+// A pending ballot loses the vote of anyone who's no longer on duty. Otherwise a scientist whose
+// name was changed in the settings could count under both names.
+pub fn State.adopt(edit self, policy: Policy) {
+  @policy = policy
+  for id in @pending_ids() {
+    _ = @ballots.update(id, ballot => ballot.votes.retain((name, _) => policy.scientists.has(name)))
+  }
+}
 
 pub fn State.file_evidence(edit self, id: Str, report: Evidence) {
   @evidence.insert(id, report)
