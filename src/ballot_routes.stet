@@ -16,6 +16,7 @@ pub fn add_routes(edit router: http.Router<Text>) {
   router.write("POST /ballots/:id/votes", vote)
   router.write("POST /ballots/:id/withdraw", withdraw)
   router.read("GET /ballots", list)
+  router.read("GET /ballots/pending", list_pending)
   router.read("GET /ballots/:id", show)
   router.read("GET /ballots/:id/votes", list_votes)
 }
@@ -71,6 +72,14 @@ fn list(_: SignedIn<Text>, request: Request, paging: Paging) -> BallotPage {
       newest_first.page(paging.from, paging.limit, (id, ballot) => view(state, id, ballot, now))
     BallotPage { ballots: page.items, next: page.next }
   })
+}
+
+data PendingBallots is Json { ballots: List<BallotView> }
+
+// There's at most one for each level, so this needs no pages.
+fn list_pending(_: SignedIn<Text>) -> PendingBallots {
+  (state, now) = (database.state(), Clock.now())
+  PendingBallots { ballots: state.pending_ids().reversed().map(id => view_by_id(state, id, now)) }
 }
 
 fn show(_: SignedIn<Text>, id: Str) -> BallotView { view_by_id(database.state(), id, Clock.now()) }

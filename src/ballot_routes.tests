@@ -230,3 +230,12 @@ test "a new quorum applies to pending ballots, from their next vote" {
     expect public_level() == "advisory" and cast("bo", id).text_at("status") == "carried"
   })
 }
+
+test "the pending ballots are listed apart from the decided ones" {
+  with_server(() => {
+    _ = move_to("watch")
+    id = open_ballot("warning")
+    pending = person("olga").get("/ballots/pending")
+    expect pending.int_at("ballots.size") == 1 and pending.text_at("ballots.0.id") == id
+  })
+}
