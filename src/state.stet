@@ -39,6 +39,8 @@ pub type State {
 
 pub State is store.Tables
 
+pub fn State.new() -> State { State {} }
+
 pub const database = saved_state.Database<State>.new()
 
 // A pending ballot loses the vote of anyone who's no longer on duty. Otherwise a scientist whose
