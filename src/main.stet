@@ -1,5 +1,5 @@
 // A volcano observatory's alert level, set by ballot. NOTES.md lists the rules that must always
-// hold, and `State.rules` in state.stet holds every change to them, whichever route makes it.
+// hold, and `State.rules` in state_rules.stet holds every change to them, whichever route makes it.
 
 import cores
 import settings

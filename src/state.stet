@@ -1,4 +1,6 @@
-// The stored data, and the rules that every change to it has to pass.
+// The stored data, and the changes that can be made to it.
+part state_rules
+
 import server/saved_state { Tx }
 import server/store
 import ./access
@@ -102,71 +104,4 @@ fn State.supersede_pending(edit self, now: Moment) {
   for id in @pending_ids() {
     _ = @ballots.update(id, ballot => ballot.decide(:superseded, @policy, now))
   }
-}
-
-pub State is saved_state.Stored {
-  fn rules(before: State, after: State, edit tx: Tx) {
-    // A new field won't compile until it's listed here.
-    State { level, set_by: _, policy: _, last_unrest, evidence, ballots, votes } = after
-
-    has_quorum = level == before.level or was_carried_by_quorum(before, after)
-    tx.guard_rule("the level changes only with a quorum", has_quorum)
-
-    own_votes = ballots.all_changes(before.ballots, (_, was, now) => {
-      has_only_own_votes(was, now, tx.user_id)
-    })
-
-    tx.guard_rule("a vote is cast by the scientist that it counts for", own_votes)
-
-    was_quiet = not level.is_below(before.level)
-      or not (last_unrest is some(unrest) and tx.now - unrest < before.policy.quiet_period)
-    tx.guard_rule("the level is lowered only after a quiet period", was_quiet)
-
-    votes_are_fresh = evidence.all_new_values(
-      before.evidence,
-      report => report.observed_at,
-      observed_at => not has_pending_vote_since(after, observed_at),
-    )
-
-    tx.guard_rule("new evidence leaves no pending vote that it predates", votes_are_fresh)
-
-    decided_is_final = ballots.all_old_rows(before.ballots, ballot => ballot.decision is none)
-    tx.guard_rule("a decided ballot never changes", decided_is_final)
-
-    tx.guard_rule("evidence stays on record", evidence.all_old_rows(before.evidence, _ => false))
-    tx.guard_rule("votes stay on record", votes.all_old_rows(before.votes, _ => false))
-
-    own_reports = evidence.all_new_values(
-      before.evidence,
-      report => report.observer,
-      name => name == tx.user_id and tx.role == access.observer_role,
-    )
-
-    tx.guard_rule("evidence is filed by the observer that it names", own_reports)
-  }
-}
-
-// The rules do their own counting, so that a slip in ballot.stet isn't repeated here.
-fn was_carried_by_quorum(before: State, after: State) -> Bool {
-  id = after.set_by else return false
-  was = before.ballots.get(id) else return false
-  now = after.ballots.get(id) else return false
-  was.decision is none
-    and now.decision?.outcome == :carried
-    and was.proposal.to == after.level
-    and now.votes.count((_, vote) => vote.is_in_favor) >= before.policy.quorum
-    and now.votes.all((name, _) => before.policy.scientists.has(name))
-}
-
-// Whether each vote on a ballot was there before, or is this user's own.
-fn has_only_own_votes(was: Ballot?, now: Ballot?, user: Str) -> Bool {
-  ballot = now else return true
-  ballot.votes.all(
-    (name, vote) => name == user or (was is some(earlier) and earlier.votes.get(name) == vote)
-  )
-}
-
-fn has_pending_vote_since(state: State, time: Moment) -> Bool {
-  pending = state.ballots.all_with_key(it => it.status, "pending").values()
-  pending.any(ballot => ballot.votes.any((_, vote) => vote.cast_at > time))
 }

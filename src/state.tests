@@ -79,6 +79,12 @@ test "a vote is cast by the scientist that it counts for" {
     == "a vote is cast by the scientist that it counts for"
 }
 
+test "a ballot's proposal never changes" {
+  expect as_bo(half_way(:warning), state => {
+    _ = state.ballots.update("b", ballot => ballot.proposal.to = :normal)
+  }) == "a ballot's proposal never changes"
+}
+
 test "the level is lowered only after a quiet period" {
   (age, rule) = each((24h, ""), (24h - 1us, "the level is lowered only after a quiet period"))
   before = half_way(:normal, unrest: noon - age)
