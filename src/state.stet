@@ -60,7 +60,14 @@ pub fn State.file_evidence(edit self, id: Str, report: Evidence) {
     @last_unrest = max(@last_unrest else report.observed_at, report.observed_at)
   }
 
-  for ballot_id in @pending_ids() {
+  pending = @pending_ids()
+  for done, ballot_id in pending {
+    invariant every other: Text {
+      if @ballots.row(other) is some(ballot) and awaits_reopening(ballot, report.observed_at) {
+        pending[done..].has(other)
+      }
+    }
+
     _ = @ballots.update(ballot_id, ballot => ballot.reopen_if_late(id, report.observed_at))
   }
 }

@@ -13,7 +13,8 @@ pub State is saved_state.Stored {
       has_only_own_votes(was, now, tx.user_id)
     })
 
-    tx.guard_rule("a vote is cast by the scientist that it counts for", own_votes)
+    kept_own_votes = tx.keeps_rule("a vote is cast by the scientist that it counts for", own_votes)
+    proved require kept_own_votes
 
     was_quiet = not level.is_below(before.level)
       or not (last_unrest is some(unrest) and tx.now - unrest < before.policy.quiet_period)
@@ -25,19 +26,27 @@ pub State is saved_state.Stored {
       observed_at => not has_pending_vote_since(after, observed_at),
     )
 
-    tx.guard_rule("new evidence leaves no pending vote that it predates", votes_are_fresh)
+    kept_fresh =
+      tx.keeps_rule("new evidence leaves no pending vote that it predates", votes_are_fresh)
+    proved require kept_fresh
 
     decided_is_final = ballots.all_old_rows(before.ballots, ballot => ballot.decision is none)
-    tx.guard_rule("a decided ballot never changes", decided_is_final)
+    kept_final = tx.keeps_rule("a decided ballot never changes", decided_is_final)
+    proved require kept_final
 
     proposals_are_fixed = ballots.all_changes(before.ballots, (_, was, now) => {
       was is none or was?.proposal == now?.proposal
     })
 
-    tx.guard_rule("a ballot's proposal never changes", proposals_are_fixed)
+    kept_proposals = tx.keeps_rule("a ballot's proposal never changes", proposals_are_fixed)
+    proved require kept_proposals
 
-    tx.guard_rule("evidence stays on record", evidence.all_old_rows(before.evidence, _ => false))
-    tx.guard_rule("votes stay on record", votes.all_old_rows(before.votes, _ => false))
+    evidence_is_fixed = evidence.all_old_rows(before.evidence, _ => false)
+    kept_evidence = tx.keeps_rule("evidence stays on record", evidence_is_fixed)
+    proved require kept_evidence
+
+    kept_votes = tx.keeps_rule("votes stay on record", votes.all_old_rows(before.votes, _ => false))
+    proved require kept_votes
 
     own_reports = evidence.all_new_values(
       before.evidence,
@@ -72,4 +81,8 @@ fn has_only_own_votes(was: Ballot?, now: Ballot?, user: Str) -> Bool {
 fn has_pending_vote_since(state: State, time: Moment) -> Bool {
   pending = state.ballots.all_with_key(it => it.status, "pending").values()
   pending.any(ballot => ballot.votes.any((_, vote) => vote.cast_at > time))
+}
+
+spec fn awaits_reopening(ballot: Ballot, observed_at: Moment) -> Bool {
+  ballot.decision is none and any _, vote in ballot.votes { observed_at < vote.cast_at }
 }
