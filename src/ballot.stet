@@ -40,6 +40,23 @@ pub fn Ballot.decide(edit self, outcome: Outcome, policy: Policy, now: Moment) {
 // Counts the vote in place of the scientist's last one, and decides the ballot if it can. Only a
 // vote in favor carries a ballot, so the level is never lowered without someone asking for it then.
 pub fn Ballot.cast(edit self, vote: Vote, policy: Policy, last_unrest: Moment?) {
+  // A scientist's vote in the current round is always taken, and replaces only their own.
+  claim succeeds
+    == (old @decision is none and policy.scientists.has(vote.scientist) and vote.round == @round)
+  claim if succeeds { @votes.get(vote.scientist) == vote }
+  claim every name: Text {
+    if name != vote.scientist { @votes.get(name) == (old @votes).get(name) }
+  }
+
+  // Nothing but a missing quorum or recent unrest holds a ballot back from a vote in favor.
+  claim if succeeds {
+    (@decision?.outcome == :carried)
+      == (vote.is_in_favor
+        and @votes.count((_, each) => each.is_in_favor) >= policy.quorum
+        and (Int(@proposal.to) >= Int(@proposal.from)
+          or policy.is_quiet(last_unrest, vote.cast_at)))
+  }
+
   if not @is_pending() { fail Refusal.decided }
   if not policy.scientists.has(vote.scientist) { fail Refusal.not_a_scientist }
   if vote.round != @round { fail Refusal.wrong_round }
@@ -56,6 +73,14 @@ pub fn Ballot.cast(edit self, vote: Vote, policy: Policy, last_unrest: Moment?) 
 // Starts a new round if the evidence predates any vote. All the votes go, even those that it
 // doesn't predate, since none of the voters had seen it.
 pub fn Ballot.reopen_if_late(edit self, evidence_id: Str, observed_at: Moment) {
+  spec is_late = (old @decision) is none
+    and any _, vote in (old @votes) { observed_at < vote.cast_at }
+  claim if is_late {
+    @votes.is_empty() and @round == old @round + 1 and @decision is none
+  }
+
+  claim if not is_late { identical(self, old self) }
+
   if @is_pending() and @votes.any((_, vote) => observed_at < vote.cast_at) {
     @votes.clear()
     @round += 1

@@ -15,6 +15,9 @@ pub data Policy { quorum: Quorum, quiet_period: Duration, scientists: Set<Text> 
 // The quiet period is the stretch of time that ends now. Unrest that's dated a little ahead of our
 // clock is inside it too.
 pub fn Policy.is_quiet(self, last_unrest: Moment?, now: Moment) -> Bool {
+  claim result
+    == not (last_unrest is some(last) and now.micros() < last.micros() + @quiet_period.micros())
+
   unrest = last_unrest else return true
   now - unrest >= @quiet_period
 }

@@ -49,12 +49,24 @@ pub const database = saved_state.Database<State>.new()
 // name was changed in the settings could count under both names.
 pub fn State.adopt(edit self, policy: Policy) {
   @policy = policy
-  for id in @pending_ids() {
+  pending = @pending_ids()
+  for done, id in pending {
+    invariant if (old self).has_current_ballots() {
+      every other: Text {
+        if @ballots.row(other) is some(ballot) and ballot.decision is none {
+          ballot.proposal.from == @level
+            and (pending[done..].has(other) or is_current(ballot, @level, policy))
+        }
+      }
+    }
+
     _ = @ballots.update(id, ballot => ballot.votes.retain((name, _) => policy.scientists.has(name)))
   }
 }
 
 pub fn State.file_evidence(edit self, id: Str, report: Evidence) {
+  claim @evidence.row(id) == report and @level == old @level
+
   @evidence.insert(id, report)
   if report.is_unrest {
     @last_unrest = max(@last_unrest else report.observed_at, report.observed_at)
@@ -88,6 +100,26 @@ pub fn State.propose(edit self, id: Str, proposer: Str, to: Level, reason: Prose
 }
 
 pub fn State.vote(edit self, id: Str, vote_id: Str, vote: Vote) {
+  claim succeeds
+    == ((old @ballots).row(id) is some(ballot)
+      and ballot.decision is none
+      and ballot.round == vote.round
+      and @policy.scientists.has(vote.scientist))
+  claim if succeeds { @votes.row((id, vote_id)) == vote }
+
+  // A ballot that carries does set the level.
+  claim if succeeds and @ballots.row(id) is some(ballot) and ballot.decision?.outcome == :carried {
+    @level == ballot.proposal.to and @set_by == id
+  }
+
+  // The level moves only with this ballot, and with a quorum on it.
+  claim if succeeds and @level != old @level {
+    @ballots.row(id) is some(ballot)
+      and ballot.decision?.outcome == :carried
+      and ballot.votes.count((_, each) => each.is_in_favor) >= @policy.quorum
+      and (not (old self).is_valid() or ballot.votes.all((name, _) => @policy.scientists.has(name)))
+  }
+
   var ballot = @ballots.get(id) else fail Refusal.not_found
   ballot.cast(vote, @policy, @last_unrest)
   @ballots.put(id, ballot)

@@ -55,8 +55,49 @@ pub State is saved_state.Stored {
     )
 
     tx.guard_rule("evidence is filed by the observer that it names", own_reports)
+
+    // The quorum and the quiet period are proved for every state that the server can reach.
+    if not tx.skips_proof {
+      // The harm itself, which is about the reports and doesn't trust `last_unrest`.
+      proved require if before.is_valid() and Int(level) < Int(before.level) {
+        every id: Text {
+          if evidence.row(id) is some(report) and report.is_unrest {
+            report.observed_at.micros() + before.policy.quiet_period.micros() <= tx.now.micros()
+          }
+        }
+      }
+
+      proved require if before.is_valid() { after.is_valid() }
+      proved require if before.is_valid() { has_quorum }
+      proved require if before.is_valid() { was_quiet }
+    }
   }
 }
+
+spec fn State.is_valid(self) -> Bool { @knows_last_unrest() and @has_current_ballots() }
+
+spec fn State.knows_last_unrest(self) -> Bool {
+  every id: Text {
+    if @evidence.row(id) is some(report) and report.is_unrest {
+      @last_unrest is some(last) and report.observed_at <= last
+    }
+  }
+}
+
+spec fn State.has_current_ballots(self) -> Bool {
+  every id: Text {
+    if @ballots.row(id) is some(ballot) { is_current(ballot, @level, @policy) }
+  }
+}
+
+// A pending ballot starts from today's level, and has only the votes of today's scientists.
+spec fn is_current(ballot: Ballot, level: Level, policy: Policy) -> Bool {
+  ballot.decision is not none
+    or (ballot.proposal.from == level
+      and every name, _ in ballot.votes { policy.scientists.has(name) })
+}
+
+pub proof fn new_state_is_valid() { claim State {}.is_valid() }
 
 // The rules do their own counting, so that a slip in ballot.stet isn't repeated here.
 fn was_carried_by_quorum(before: State, after: State) -> Bool {
