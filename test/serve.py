@@ -1,0 +1,100 @@
+#!/usr/bin/env python3
+"""Runs the built server: the largest inputs, many callers at once, and a kill."""
+import http.client
+import json
+import os
+import subprocess
+from concurrent.futures import ThreadPoolExecutor
+from datetime import datetime, timedelta, timezone
+
+SCIENTISTS = [f"scientist{i}" for i in range(100)]
+QUORUM = 60
+REPORTS = 2000
+LONGEST_TEXT = "\x01" * 4000  # JSON takes six bytes for each of these.
+
+
+def token(name):
+    return f"{name}-0123456789abcdef"
+
+
+def start():
+    settings = {
+        "OBSERVER_TOKENS": f"olga:{token('olga')}",
+        "SCIENTIST_TOKENS": ",".join(f"{name}:{token(name)}" for name in SCIENTISTS),
+        "QUORUM": str(QUORUM),
+        "QUIET_PERIOD": "72h",
+    }
+    server = subprocess.Popen(
+        [os.environ["PROGRAM"]], env=os.environ | settings, stdout=subprocess.PIPE
+    )
+    assert server.stdout.readline(), "the server didn't start"
+    return server
+
+
+def call(name, path, body=None):
+    connection = http.client.HTTPConnection("127.0.0.1", int(os.environ["PORT"]), timeout=60)
+    headers = {"authorization": f"Bearer {token(name)}", "content-type": "application/json"}
+    connection.request("POST" if body else "GET", path, body and json.dumps(body), headers)
+    reply = connection.getresponse()
+    answer = reply.status, json.load(reply)
+    connection.close()
+    return answer
+
+
+def at_once(action, items):
+    with ThreadPoolExecutor(16) as pool:
+        return list(pool.map(action, items))
+
+
+def every_row(path, field):
+    rows, cursor = [], ""
+    while cursor is not None:
+        _, page = call("olga", f"{path}?limit=200&from={cursor}")
+        rows += page[field]
+        cursor = page["next"]
+    return rows
+
+
+def propose(level):
+    status, ballot = call(SCIENTISTS[0], "/ballots", {"level": level, "reason": LONGEST_TEXT})
+    assert status == 201, ballot
+    return f"/ballots/{ballot['id']}"
+
+
+def everyone_votes(ballot, round):
+    body = {"round": round, "in_favor": True}
+    return at_once(lambda name: call(name, f"{ballot}/votes", body)[0], SCIENTISTS)
+
+
+def report_unrest(hours_ago):
+    observed_at = (datetime.now(timezone.utc) - timedelta(hours=hours_ago)).isoformat()
+    body = {"description": LONGEST_TEXT, "unrest": True, "observed_at": observed_at}
+    return call("olga", "/evidence", body)[0]
+
+
+server = start()
+try:
+    # Exactly a quorum of the votes get in before the raise is decided.
+    statuses = everyone_votes(propose("warning"), round=1)
+    assert sorted(statuses) == [200] * QUORUM + [409] * (len(SCIENTISTS) - QUORUM), statuses
+
+    # A flood of late reports reopens a downgrade once, and blocks it.
+    downgrade = propose("normal")
+    assert call(SCIENTISTS[0], f"{downgrade}/votes", {"round": 1, "in_favor": True})[0] == 200
+    assert set(at_once(report_unrest, range(1, REPORTS + 1))) == {201}
+    assert set(everyone_votes(downgrade, round=2)) == {200}
+
+    server.kill()
+    server.wait()
+    server = start()
+    _, ballot = call("olga", downgrade)
+    assert (ballot["status"], ballot["in_favor"]) == ("pending", len(SCIENTISTS)), ballot
+    assert call("olga", "/level")[1]["level"] == "warning"
+    assert len(every_row("/ballots", "ballots")) == 2
+    assert len(every_row(f"{downgrade}/votes", "votes")) == 1 + len(SCIENTISTS)
+    assert [row["description"] for row in every_row("/evidence", "evidence")] == [LONGEST_TEXT] * REPORTS
+
+    server.terminate()
+    assert server.wait(timeout=30) == 0, "the server didn't stop cleanly"
+finally:
+    server.kill()
