@@ -21,3 +21,23 @@
    longer count.
 5. A ballot that's decided never changes.
 6. Evidence and votes stay on record, exactly as they were accepted.
+
+## Other rules
+- Proposing a level isn't a vote for it. A proposal may skip levels, but can't be for the current one.
+- A scientist may vote again while a ballot is pending, and their last vote is the one that counts.
+- Votes against are no veto. A ballot is rejected only when so many are against it that the other
+  scientists can't make a quorum. The same level can then be proposed again.
+- A pending ballot doesn't expire.
+- Evidence that happened at the very instant of a vote doesn't predate it. Unrest that happened
+  exactly one quiet period ago no longer blocks.
+- A vote for any round but the current one gets 409 `wrong_round`. A reopened ballot names the
+  evidence in `reopened_by`.
+- `observed_at` needs a time zone. It may be any time in the past, or up to five minutes ahead, to
+  allow for a fast clock. A report can't be corrected or retracted.
+- A description or a reason is 1 to 4,000 bytes, and not blank. Nobody has a quota, since the
+  operator names every caller.
+- A scientist's token can't file evidence. Someone who does both jobs gets a token in each list.
+- The server won't start if the quorum is more than the number of scientists, the quiet period is
+  zero, a token is in both lists, or two scientists' names differ only in case.
+- After a restart with new settings, pending ballots lose the votes of scientists who are no longer
+  listed, and follow the new quorum and quiet period from their next vote.

@@ -1,3 +1,81 @@
 # Alert Level Ballot
 
-An HTTP service where volcano observers file evidence and duty scientists vote on the alert level.
+An HTTP service that sets a volcano's public alert level. Observers file evidence, and duty
+scientists propose a level and vote on it. The levels are `normal` (where it starts), `advisory`,
+`watch` and `warning`.
+
+- **A raise** carries with the vote that makes a quorum in favor.
+- **A downgrade** also needs the quiet period that ends at that moment to be free of unrest. Until
+  then it stays pending and shows `blocked_until`. After that, one more vote in favor carries it,
+  even a repeated one.
+- **Late evidence** of any kind that predates a vote on a pending ballot starts a new `round`, and
+  everyone has to vote again. It never alters a decided ballot.
+- **Competing proposals** run side by side, one for each level. The first to carry supersedes the
+  rest.
+
+NOTES.md has the finer rules, and the open questions.
+
+## Running it
+
+    stet build
+    export OBSERVER_TOKENS=olga:olga-example-token
+    export SCIENTIST_TOKENS=ann:ann-example-token,bo:bo-example-token,cy:cy-example-token
+    QUORUM=2 QUIET_PERIOD=72h tmp/main
+
+Those four settings are required, and are read at each start. Tokens are `name:token` pairs, and
+real ones should be random, as from `openssl rand -hex 16`. `HOST` and `PORT` default to
+127.0.0.1:8080, and `DATA` to the folder data/. Behind a proxy, list its public names in `HOSTS`.
+
+In another terminal, report unrest and raise the level:
+
+    as() { curl -s -H "Authorization: Bearer $1-example-token" "127.0.0.1:8080$2" --json "$3"; }
+    as olga /evidence '{"description":"Ash plume","unrest":true,"observed_at":"2027-01-05T22:10:00Z"}'
+    id=$(as ann /ballots '{"level":"watch","reason":"Ash and tremor"}' | cut -d '"' -f 4)
+    as ann /ballots/$id/votes '{"round":1,"in_favor":true}'
+    as bo /ballots/$id/votes '{"round":1,"in_favor":true}'
+    curl -s 127.0.0.1:8080/level
+
+## Routes
+
+| Route | Who | What |
+|-|-|-|
+| `GET /level` | anyone | The level, and since when |
+| `GET /healthz` | anyone | Whether the server is up |
+| `GET /policy` | any token | The scientists, the quorum, the quiet period and the last unrest |
+| `POST /evidence` | observer | Files `description`, `unrest` and `observed_at` |
+| `GET /evidence`, `/evidence/:id` | any token | The evidence |
+| `POST /ballots` | scientist | Proposes a `level`, with a `reason` |
+| `GET /ballots`, `/ballots/pending`, `/ballots/:id` | any token | Ballots, with the votes that count |
+| `POST /ballots/:id/votes` | scientist | Votes, with `in_favor` and the ballot's `round` |
+| `GET /ballots/:id/votes` | any token | Every vote cast, including those that no longer count |
+| `POST /ballots/:id/withdraw` | its proposer | Ends a pending ballot |
+
+A ballot's `status` is `pending`, `carried`, `rejected`, `superseded` or `withdrawn`. Lists put the
+newest first. All but the pending ballots come in pages: pass `?limit=` (up to 200), and a page's
+`next` as `?from=`. An error is `{"error": code, "message": …}`. To retry a write safely, send an
+`Idempotency-Key` header.
+
+## What's proved, and what isn't
+
+**Proved** of the stored data, for every route, taking the store library's word for what it does:
+- The level changes only when a pending ballot for that level carries, with a quorum of current
+  scientists in favor.
+- A ballot counts one vote for each name, and only the caller with that name can cast it.
+- The level is never lowered while the record has unrest that happened in the quiet period,
+  whenever it was reported.
+- New evidence leaves no pending ballot with a vote that it predates.
+- Decided ballots, proposals, evidence and the record of votes are never edited or removed.
+
+Of the functions that the routes call, it's also proved that a scientist's vote in a pending
+ballot's current round is accepted and recorded, that only a missing quorum or recent unrest keeps a
+vote in favor from carrying a ballot, and that filing evidence records it and doesn't move the
+level. That the routes pass them what the caller sent is only tested.
+
+**Checked at run time:** each change is tested against the rules in that list before it's saved,
+and so is the rule that evidence comes from the observer whom it names.
+
+**Only tested:** sign-in and roles, reading the settings, the JSON that comes in and goes out,
+rejecting, superseding and withdrawing ballots, and what happens in races, crashes and disk faults.
+
+**Trusted:** the machine's clock, the times that observers give, and that the operator gives each
+person just one name.
