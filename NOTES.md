@@ -32,8 +32,8 @@
   exactly one quiet period ago no longer blocks.
 - A vote for any round but the current one gets 409 `wrong_round`. A reopened ballot names the
   evidence in `reopened_by`.
-- `observed_at` needs a time zone. It may be any time in the past, or up to five minutes ahead, to
-  allow for a fast clock. A report can't be corrected or retracted.
+- `observed_at` needs a time zone. It may be any time since the year 0, or up to five minutes ahead,
+  to allow for a fast clock. A report can't be corrected or retracted.
 - A description or a reason is 1 to 4,000 bytes, and not blank. Nobody has a quota, since the
   operator names every caller.
 - A scientist's token can't file evidence. Someone who does both jobs gets a token in each list.

@@ -12,6 +12,9 @@ import ./state { database, Evidence }
 // with such a date would block every downgrade until then.
 const max_clock_lead = 5m
 
+// An offset can put a time before the year 0, which we couldn't send back as RFC 3339.
+const start_of_year_0 = Moment.from_seconds(-62_167_219_200)
+
 pub fn add_routes(edit router: http.Router<Text>) {
   router.write("POST /evidence", file)
   router.read("GET /evidence", list)
@@ -32,7 +35,8 @@ fn view(id: Str, report: Evidence) -> EvidenceView {
   EvidenceView { id, observer, description, unrest: is_unrest, observed_at, reported_at }
 }
 
-data NewEvidence is Json { description: Prose, unrest: Bool, observed_at: Moment }
+type ObservedAt = Moment where it >= start_of_year_0, "is before the year 0"
+data NewEvidence is Json { description: Prose, unrest: Bool, observed_at: ObservedAt }
 
 fn file(observer: Observer, request: Request, new: NewEvidence) -> Response {
   database.write(request, observer.caller, (state, tx) => {

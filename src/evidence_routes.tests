@@ -31,6 +31,14 @@ test "a report may be dated by a fast clock, but not in the future" {
   })
 }
 
+test "a report can't have a date that would make the list unreadable" {
+  (time, status) = each(("0000-01-01T00:00:00Z", 201), ("0000-01-01T00:00:00+23:00", 400))
+  with_server(() => {
+    body = evidence_body(now(), unrest: true).replace("{now()}", time)
+    expect person("olga").post("/evidence", body).status() == status
+  })
+}
+
 test "a report has to be complete" {
   with_server(() => {
     for body in [
