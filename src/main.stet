@@ -28,12 +28,16 @@ fn main() {
   port = settings.port("PORT") else 8080
   roster = access.read_roster()
   policy = setup.read_policy(roster.scientist_names())
-  http_config = http.Config { max_body: 65_536 }
+  http_config = http.Config { max_body: 65_536, logged_params: ["id"] }
 
   // Check the settings first, since opening the data may upgrade it, and that can't be undone.
   http_config.validate(host)
   with saved_state.Store = database.open() {
-    database.change(rules.no_caller(), (state, _) => state.adopt(policy))
+    database.change(rules.no_caller(), (state, tx) => {
+      tx.allow_when_full()  // A full store should still start, and show the level.
+      state.adopt(policy)
+    })
+
     cores.each(config.core_count(port), _ => {
       http.serve(
         host,
