@@ -3,12 +3,22 @@ import settings
 import server/auth
 import server/config
 import server/http { SignedIn }
+import server/saved_state { Operator, Tx }
 import server/verbs
 import ./refusal { Refusal }
 
 // These are labels and not ranks: a scientist's token can't do an observer's job.
 pub const observer_role = 1
 pub const scientist_role = 2
+
+pub const operator_name = "(operator)"
+
+// Makes a change the operator's, as the one that adopts the settings has to be.
+pub fn act_as_operator(edit tx: Tx, operator: Operator) {
+  require tx.caller_id == ""
+
+  tx.act_for(operator, operator_name)
+}
 
 // Each token stands for a name, and a name is one person however many tokens they have.
 pub type Roster { observers: config.Tokens, scientists: config.Tokens }

@@ -16,6 +16,9 @@ import ./setup
 import ./state { database }
 
 fn add_routes(edit router: http.Router<Text>) {
+  // Only the operator may change the policy (state_rules.stet), and no route can pose as them.
+  claim never uses saved_state.Tx.act_for
+
   ballot_routes.add_routes(edit router)
   evidence_routes.add_routes(edit router)
   level_routes.add_routes(edit router)
@@ -32,9 +35,12 @@ fn main() {
 
   // Check the settings first, since opening the data may upgrade it, and that can't be undone.
   http_config.validate(host)
-  with saved_state.Store = database.open() {
+  store = database.open()
+  operator = store.operator()
+  with saved_state.Store = take store {
     database.change(rules.no_caller(), (state, tx) => {
       tx.allow_when_full()  // A full store should still start, and show the level.
+      access.act_as_operator(edit tx, operator)
       state.adopt(policy)
     })
 

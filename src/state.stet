@@ -48,6 +48,8 @@ pub const database = saved_state.Database<State>.new()
 // A pending ballot loses the vote of anyone who's no longer on duty. Otherwise a scientist whose
 // name was changed in the settings could count under both names.
 pub fn State.adopt(edit self, policy: Policy) {
+  claim @policy == policy
+
   @policy = policy
   pending = @pending_ids()
   for done, id in pending {

@@ -6,7 +6,18 @@ const noon = Moment.from_seconds(1_800_014_400)
 
 // Returns the name of the rule that an edit at noon breaks, or "" if it's allowed.
 fn broken_rule(before: State, user: Str, role: Int, make_edit: fn(edit State)) -> Text {
-  var after = copy before, tx = saved_state.fake_tx(user, noon, role)
+  var tx = saved_state.fake_tx(user, noon, role)
+  broken_in(edit tx, before, make_edit)
+}
+
+fn as_operator(before: State, make_edit: fn(edit State)) -> Text {
+  var tx = saved_state.fake_tx("", noon)
+  saved_state.act_as(edit tx, access.operator_name)
+  broken_in(edit tx, before, make_edit)
+}
+
+fn broken_in(edit tx: Tx, before: State, make_edit: fn(edit State)) -> Text {
+  var after = copy before
   make_edit(edit after)
   saved_state.run_rules(before, after, edit tx)
   if tx.broken_rule is some(broken) { "{broken.text()}" } else { "" }
@@ -112,4 +123,19 @@ test "votes stay on record" {
   (before, rule) = (half_way(:warning), "votes stay on record")
   expect as_bo(before, state => state.votes.remove(("b", "v1"))) == rule
   expect as_bo(before, state => state.votes.put(("b", "v1"), yes("bo"))) == rule
+}
+
+test "only the operator changes the policy" {
+  before = half_way(:warning)
+  weaker = each(
+    Policy { ..before.policy, quorum: 1 },
+    Policy { ..before.policy, quiet_period: 0s },
+    Policy { ..before.policy, scientists: Set.of(["ann", "bo", "cy", "olga"]) },
+  )
+
+  // These are a scientist, a change with no caller, and someone who has the operator's name.
+  user = each("bo", "", access.operator_name)
+  expect as_operator(before, state => state.adopt(weaker)) == ""
+  expect broken_rule(before, user, access.scientist_role, state => state.adopt(weaker))
+    == "only the operator changes the policy"
 }

@@ -4,7 +4,13 @@ part of state
 pub State is saved_state.Stored {
   fn rules(before: State, after: State, edit tx: Tx) {
     // A new field won't compile until it's listed here.
-    State { level, set_by: _, policy: _, last_unrest, evidence, ballots, votes } = after
+    State { level, set_by: _, policy, last_unrest, evidence, ballots, votes } = after
+
+    // Any route could make a change that has no caller, but it couldn't act for the operator too.
+    is_operator = tx.caller_id == "" and tx.user_id == access.operator_name
+    policy_is_fixed = is_operator or policy == before.policy
+    kept_policy = tx.keeps_rule("only the operator changes the policy", policy_is_fixed)
+    proved require kept_policy
 
     has_quorum = level == before.level or was_carried_by_quorum(before, after)
     tx.guard_rule("the level changes only with a quorum", has_quorum)
