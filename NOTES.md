@@ -22,6 +22,8 @@
 5. A ballot that's decided never changes.
 6. Evidence and votes stay on record, exactly as they were accepted.
 7. No request changes the quorum, the quiet period or the list of scientists. Only a start does.
+8. Only a scientist's token votes, even if an observer has the same name, and a vote is dated by the
+   server's clock.
 
 ## Other rules
 - Proposing a level isn't a vote for it. A proposal may skip levels, but can't be for the current one.

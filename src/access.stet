@@ -64,3 +64,19 @@ pub Scientist is verbs.Caller<Text> {
     Scientist { caller: by }
   }
 }
+
+// These return who is making a change. They test the role again, since a proof of the store's rules
+// can't see what `admit` has done.
+pub fn observer_of(tx: Tx) -> Text {
+  claim if tx.role == observer_role { succeeds and result == tx.user_id } else { fails }
+
+  if tx.role != observer_role { fail Refusal.not_an_observer.to_error() }
+  tx.user_id
+}
+
+pub fn scientist_of(tx: Tx) -> Text {
+  claim if tx.role == scientist_role { succeeds and result == tx.user_id } else { fails }
+
+  if tx.role != scientist_role { fail Refusal.not_a_scientist.to_error() }
+  tx.user_id
+}

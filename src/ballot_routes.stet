@@ -43,7 +43,7 @@ data NewVote is Json { round: Int, in_favor: Bool }
 fn vote(scientist: Scientist, request: Request, id: Str, new: NewVote) -> Response {
   database.write(request, scientist.caller, (state, tx) => {
     cast = Vote {
-      scientist: tx.user_id,
+      scientist: access.scientist_of(tx),
       round: new.round,
       is_in_favor: new.in_favor,
       cast_at: tx.now,

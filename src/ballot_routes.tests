@@ -201,6 +201,17 @@ test "a scientist with two tokens counts once" {
   })
 }
 
+test "an observer who has a scientist's name can't act as that scientist" {
+  with_server(() => {
+    start(["OBSERVER_TOKENS={tokens(["olga"])},ann:field-0123456789abcdef"])
+    id = open_ballot("watch")
+    expect refusal(cast("field", id)) == "403 not_a_scientist"
+    expect refusal(propose("field", "warning")) == "403 not_a_scientist"
+    expect refusal(person("field").post("/ballots/{id}/withdraw", "")) == "403 not_a_scientist"
+    expect cast("bo", id).int_at("in_favor") == 1
+  })
+}
+
 test "a scientist who is renamed or goes off duty stops counting, except where it's decided" {
   with_server(() => {
     decided = move_to("advisory")

@@ -46,7 +46,7 @@ fn file(observer: Observer, request: Request, new: NewEvidence) -> Response {
 
     id = tx.new_id()
     report = Evidence {
-      observer: tx.user_id,
+      observer: access.observer_of(tx),
       description: new.description,
       is_unrest: new.unrest,
       observed_at: new.observed_at,

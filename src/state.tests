@@ -139,3 +139,30 @@ test "only the operator changes the policy" {
   expect broken_rule(before, user, access.scientist_role, state => state.adopt(weaker))
     == "only the operator changes the policy"
 }
+
+test "a recorded vote is the duty scientist's own" {
+  (user, role, name) = each(
+    ("cy", access.scientist_role, "bo"),
+    ("bo", access.observer_role, "bo"),
+    ("di", access.scientist_role, "di"),
+  )
+
+  expect broken_rule(half_way(:warning), user, role, state => {
+    state.votes.insert(("b", "v2"), yes(name))
+  }) == "a recorded vote is the duty scientist's own"
+}
+
+test "a vote is dated by the clock" {
+  (before, rule) = (half_way(:warning), "a vote is dated by the clock")
+  misdated = Vote { ..yes("bo"), cast_at: noon + each(-1h, -1us, 1us) }
+  expect as_bo(before, state => state.vote("b", "v2", yes("bo")) catch _ {}) == ""
+  expect as_bo(before, state => state.vote("b", "v2", misdated) catch _ {}) == rule
+}
+
+test "a report is dated by the clock" {
+  rule = "a report is dated by the clock"
+  misdated =
+    each(seen(noon + 5m + 1us, true), Evidence { ..seen(noon, true), reported_at: noon - 1us })
+  expect as_olga(State {}, state => state.file_evidence("e", seen(noon + 5m, true))) == ""
+  expect as_olga(State {}, state => state.file_evidence("e", misdated)) == rule
+}

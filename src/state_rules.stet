@@ -60,7 +60,34 @@ pub State is saved_state.Stored {
       name => name == tx.user_id and tx.role == access.observer_role,
     )
 
-    tx.guard_rule("evidence is filed by the observer that it names", own_reports)
+    kept_reports = tx.keeps_rule("evidence is filed by the observer that it names", own_reports)
+    proved require kept_reports
+
+    // An observer may have a scientist's name, so the role matters too.
+    own_records = votes.all_new_values(
+      before.votes,
+      vote => vote.scientist,
+      name => name == tx.user_id
+        and tx.role == access.scientist_role
+        and before.policy.scientists.has(name),
+    )
+
+    kept_records = tx.keeps_rule("a recorded vote is the duty scientist's own", own_records)
+    proved require kept_records
+
+    // A vote that's dated earlier would escape the evidence that should reopen its ballot.
+    votes_are_dated = votes.all_new_values(before.votes, vote => vote.cast_at, at => at == tx.now)
+    kept_vote_dates = tx.keeps_rule("a vote is dated by the clock", votes_are_dated)
+    proved require kept_vote_dates
+
+    reports_are_dated = evidence.all_new_values(
+      before.evidence,
+      report => (report.observed_at, report.reported_at),
+      ((observed_at, reported_at)) => reported_at == tx.now and observed_at <= tx.now + 5m,
+    )
+
+    kept_report_dates = tx.keeps_rule("a report is dated by the clock", reports_are_dated)
+    proved require kept_report_dates
 
     // The quorum and the quiet period are proved for every state that the server can reach.
     if not tx.skips_proof {
