@@ -24,6 +24,8 @@
 7. No request changes the quorum, the quiet period or the list of scientists. Only a start does.
 8. Only a scientist's token votes, even if an observer has the same name, and a vote is dated by the
    server's clock.
+9. Each vote that counts is from its ballot's current round, and is in the record of votes. It counts
+   until its scientist votes again or goes off duty, or late evidence reopens the ballot.
 
 ## Other rules
 - Proposing a level isn't a vote for it. A proposal may skip levels, but can't be for the current one.

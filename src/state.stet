@@ -4,7 +4,7 @@ part state_rules
 import server/saved_state { Tx }
 import server/store
 import ./access
-import ./ballot { Ballot, Proposal, Vote }
+import ./ballot { Ballot, Decision, Proposal, Vote }
 import ./policy { Level, Policy }
 import ./prose { Prose }
 import ./refusal { Refusal }
@@ -108,6 +108,8 @@ pub fn State.vote(edit self, id: Str, vote_id: Str, vote: Vote) {
       and ballot.round == vote.round
       and @policy.scientists.has(vote.scientist))
   claim if succeeds { @votes.row((id, vote_id)) == vote }
+  claim if succeeds { @votes.count_under(id) == (old @votes).count_under(id) + 1 }
+  claim if succeeds and (old self).is_valid() { @is_valid() }
 
   // A ballot that carries does set the level.
   claim if succeeds and @ballots.row(id) is some(ballot) and ballot.decision?.outcome == :carried {
@@ -142,7 +144,27 @@ pub fn State.withdraw(edit self, id: Str, scientist: Str, now: Moment) {
 // These were proposed from a level that no longer holds, so what was a raise may now be a
 // downgrade.
 fn State.supersede_pending(edit self, now: Moment) {
-  for id in @pending_ids() {
+  spec decision = Decision { outcome: :superseded, at: now, quorum: (old @policy).quorum }
+  claim every id: Text {
+    is_closed((old @ballots).row(id), @ballots.row(id), decision)
+  }
+
+  pending = @pending_ids()
+  for done, id in pending {
+    invariant every other: Text {
+      if pending[done..].has(other) {
+        identical(@ballots.row(other), (old @ballots).row(other))
+      } else {
+        is_closed((old @ballots).row(other), @ballots.row(other), decision)
+      }
+    }
+
     _ = @ballots.update(id, ballot => ballot.decide(:superseded, @policy, now))
   }
+}
+
+// Whether a row is as it was, except that a pending ballot has this decision.
+spec fn is_closed(was: Ballot?, now: Ballot?, decision: Decision) -> Bool {
+  ballot = was else return now is none
+  identical(now, some(Ballot { ..ballot, decision: ballot.decision else decision }))
 }

@@ -1,6 +1,5 @@
 // These tests break each rule in `State.rules` on purpose. The routes never do, so nothing else
 // would notice if a rule were weakened or removed.
-import ./ballot { Decision }
 
 const noon = Moment.from_seconds(1_800_014_400)
 
@@ -71,6 +70,7 @@ fn force(edit state: State, to: Level, votes: [Vote]) {
     ballot.decision = Decision { outcome: :carried, at: noon, quorum: 2 }
   })
 
+  for vote in votes { state.votes.insert(("b", vote.scientist), vote) }
   state.level = to
   state.set_by = "b"
 }
@@ -165,4 +165,78 @@ test "a report is dated by the clock" {
     each(seen(noon + 5m + 1us, true), Evidence { ..seen(noon, true), reported_at: noon - 1us })
   expect as_olga(State {}, state => state.file_evidence("e", seen(noon + 5m, true))) == ""
   expect as_olga(State {}, state => state.file_evidence("e", misdated)) == rule
+}
+
+fn edit_ballot(edit state: State, change: fn(edit Ballot)) { _ = state.ballots.update("b", change) }
+
+// Puts a vote on ballot "b" and in the record, without asking whether it should be taken.
+fn stuff(edit state: State, counted: Vote, recorded: Vote) {
+  edit_ballot(edit state, ballot => ballot.votes[counted.scientist] = counted)
+  state.votes.insert(("b", "v2"), recorded)
+}
+
+test "a vote that counts is on record" {
+  expect as_bo(half_way(:warning), state => {
+    edit_ballot(edit state, ballot => ballot.votes["bo"] = yes("bo"))
+  }) == "a vote that counts is on record"
+}
+
+test "a vote is recorded as it counts, in the current round" {
+  (before, rule) = (half_way(:warning), "a vote is recorded as it counts, in the current round")
+  other = each(Vote { ..yes("bo"), is_in_favor: false }, Vote { ..yes("bo"), cast_at: noon - 1h })
+  misplaced = Vote { ..yes("bo"), round: each(0, 2) }
+  expect as_bo(before, state => stuff(edit state, yes("bo"), yes("bo"))) == ""
+  expect as_bo(before, state => stuff(edit state, counted: other, recorded: yes("bo"))) == rule
+  expect as_bo(before, state => stuff(edit state, misplaced, misplaced)) == rule
+  expect as_bo(before, state => state.votes.insert((each("b", "x"), "v2"), yes("bo"))) == rule
+}
+
+test "nobody's vote is dropped within a round" {
+  (before, rule) = (half_way(:warning), "nobody's vote is dropped within a round")
+  expect broken_rule(before, each("ann", "bo"), access.scientist_role, state => {
+    edit_ballot(edit state, ballot => ballot.votes.clear())
+  }) == rule
+
+  without_ann = Policy { ..before.policy, scientists: Set.of(["bo", "cy"]) }
+  expect as_operator(before, state => state.adopt(without_ann)) == ""
+  expect as_operator(before, state => edit_ballot(edit state, ballot => ballot.votes.clear()))
+    == rule
+}
+
+// Starts this round of ballot "b", and blames that on a report.
+fn reopen(edit state: State, round: Int, report: Str) {
+  edit_ballot(edit state, ballot => ballot = Ballot {
+    proposal: ballot.proposal,
+    round,
+    reopened_by: report,
+  })
+}
+
+test "only late evidence starts a new round" {
+  (before, rule) = (half_way(:warning), "only late evidence starts a new round")
+  (observed_at, round, report, broken) = each(
+    (noon - 1us, 2, "e", ""),
+    (noon, 2, "e", rule),
+    (noon - 1us, 3, "e", rule),
+    (noon - 1us, 2, "first", rule),  // That one was on record before the vote.
+    (noon - 1us, 2, "missing", rule),
+  )
+
+  expect as_olga(before, state => {
+    state.evidence.insert("e", seen(observed_at, false))
+    reopen(edit state, round, report)
+  }) == broken
+
+  expect as_bo(before, state => edit_ballot(edit state, ballot => ballot.reopened_by = "first"))
+    == rule
+}
+
+test "a new round keeps no vote, even one that the evidence doesn't predate" {
+  var before = half_way(:warning)
+  before.vote("b", "v2", Vote { ..yes("cy"), is_in_favor: false, cast_at: noon - 2h })
+  expect as_olga(before, state => {
+    state.file_evidence("e", seen(noon - 1h, false))
+    kept = before.votes.get(("b", "v2")) else panic("Cy has voted")
+    edit_ballot(edit state, ballot => ballot.votes["cy"] = kept)
+  }) == "only late evidence starts a new round"
 }

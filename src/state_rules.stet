@@ -75,6 +75,36 @@ pub State is saved_state.Stored {
     kept_records = tx.keeps_rule("a recorded vote is the duty scientist's own", own_records)
     proved require kept_records
 
+    // These two go together: a ballot that gains a vote has a new record, which is of that vote.
+    counted_are_recorded = ballots.all_changes(before.ballots, (id, was, now) => {
+      gains_no_vote(was, now) or votes.count_under(id) > before.votes.count_under(id)
+    })
+
+    kept_counted = tx.keeps_rule("a vote that counts is on record", counted_are_recorded)
+    proved require kept_counted
+
+    recorded_are_counted = votes.all_changes(before.votes, ((id, _), _, now) => {
+      now is some(vote) and is_counted(before, after, id, vote)
+    })
+
+    kept_recorded =
+      tx.keeps_rule("a vote is recorded as it counts, in the current round", recorded_are_counted)
+    proved require kept_recorded
+
+    votes_stand = ballots.all_changes(before.ballots, (_, was, now) => {
+      keeps_votes(was, now, tx.user_id, policy)
+    })
+
+    kept_standing = tx.keeps_rule("nobody's vote is dropped within a round", votes_stand)
+    proved require kept_standing
+
+    rounds_are_due = ballots.all_changes(before.ballots, (_, was, now) => {
+      has_right_round(before, after, was, now)
+    })
+
+    kept_rounds = tx.keeps_rule("only late evidence starts a new round", rounds_are_due)
+    proved require kept_rounds
+
     // A vote that's dated earlier would escape the evidence that should reopen its ballot.
     votes_are_dated = votes.all_new_values(before.votes, vote => vote.cast_at, at => at == tx.now)
     kept_vote_dates = tx.keeps_rule("a vote is dated by the clock", votes_are_dated)
@@ -101,6 +131,7 @@ pub State is saved_state.Stored {
       }
 
       proved require if before.is_valid() { after.is_valid() }
+      proved require if before.counts_recorded_votes() { after.counts_recorded_votes() }
       proved require if before.is_valid() { has_quorum }
       proved require if before.is_valid() { was_quiet }
     }
@@ -130,7 +161,24 @@ spec fn is_current(ballot: Ballot, level: Level, policy: Policy) -> Bool {
       and every name, _ in ballot.votes { policy.scientists.has(name) })
 }
 
-pub proof fn new_state_is_valid() { claim State {}.is_valid() }
+// Each vote on a ballot is under its scientist's name, from the ballot's round, and on record.
+spec fn State.counts_recorded_votes(self) -> Bool {
+  every id: Text {
+    if @ballots.row(id) is some(ballot) {
+      every name, vote in ballot.votes {
+        vote.scientist == name and vote.round == ballot.round and @has_recorded(id, vote)
+      }
+    }
+  }
+}
+
+spec fn State.has_recorded(self, id: Str, vote: Vote) -> Bool {
+  any vote_id: Text { @votes.row((id, vote_id)) == vote }
+}
+
+pub proof fn new_state_is_valid() {
+  claim State {}.is_valid() and State {}.counts_recorded_votes()
+}
 
 // The rules do their own counting, so that a slip in ballot.stet isn't repeated here.
 fn was_carried_by_quorum(before: State, after: State) -> Bool {
@@ -150,6 +198,43 @@ fn has_only_own_votes(was: Ballot?, now: Ballot?, user: Str) -> Bool {
   ballot.votes.all(
     (name, vote) => name == user or (was is some(earlier) and earlier.votes.get(name) == vote)
   )
+}
+
+// Whether a ballot has no vote that it didn't have before.
+fn gains_no_vote(was: Ballot?, now: Ballot?) -> Bool {
+  ballot = now else return true
+  ballot.votes.all((name, vote) => was is some(earlier) and earlier.votes.get(name) == vote)
+}
+
+fn is_counted(before: State, after: State, id: Str, vote: Vote) -> Bool {
+  was = before.ballots.get(id) else return false
+  now = after.ballots.get(id) else return false
+  was.decision is none and vote.round == now.round and now.votes.get(vote.scientist) == vote
+}
+
+// Within a round, a vote stands until its scientist votes again or goes off duty.
+fn keeps_votes(was: Ballot?, now: Ballot?, user: Str, policy: Policy) -> Bool {
+  earlier = was else return true
+  ballot = now else return false
+  ballot.round != earlier.round or earlier.votes.all((name, vote) => {
+    ballot.votes.get(name) == vote
+      or (name == user and ballot.votes.has(name))
+      or not policy.scientists.has(name)
+  })
+}
+
+// A new round begins with no votes, and names a new report that predates one of the last round's.
+fn has_right_round(before: State, after: State, was: Ballot?, now: Ballot?) -> Bool {
+  ballot = now else return true
+  earlier = was else return ballot.round == 1 and ballot.reopened_by is none
+  if ballot.round == earlier.round { return ballot.reopened_by == earlier.reopened_by }
+
+  id = ballot.reopened_by else return false
+  report = after.evidence.get(id) else return false
+  ballot.round == earlier.round + 1
+    and ballot.votes.is_empty()
+    and not before.evidence.has(id)
+    and earlier.votes.any((_, vote) => report.observed_at < vote.cast_at)
 }
 
 fn has_pending_vote_since(state: State, time: Moment) -> Bool {
