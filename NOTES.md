@@ -26,6 +26,8 @@
    server's clock.
 9. Each vote that counts is from its ballot's current round, and is in the record of votes. It counts
    until its scientist votes again or goes off duty, or late evidence reopens the ballot.
+10. A ballot that's marked as carried had a quorum, and set the level. Otherwise a ballot ends only
+    when a quorum is out of reach, another ballot carries, or its proposer withdraws it.
 
 ## Other rules
 - Proposing a level isn't a vote for it. A proposal may skip levels, but can't be for the current one.

@@ -30,7 +30,8 @@ data NewBallot is Json { level: Level, reason: Prose }
 fn create(scientist: Scientist, request: Request, new: NewBallot) -> Response {
   database.write(request, scientist.caller, (state, tx) => {
     id = tx.new_id()
-    state.propose(id, tx.user_id, new.level, new.reason, tx.now) catch refusal {
+    proposer = access.scientist_of(tx)
+    state.propose(id, proposer, new.level, new.reason, tx.now) catch refusal {
       fail refusal.to_error()
     }
 
@@ -56,7 +57,8 @@ fn vote(scientist: Scientist, request: Request, id: Str, new: NewVote) -> Respon
 
 fn withdraw(scientist: Scientist, request: Request, id: Str) -> Response {
   database.write(request, scientist.caller, (state, tx) => {
-    state.withdraw(id, tx.user_id, tx.now) catch refusal { fail refusal.to_error() }
+    name = access.scientist_of(tx)
+    state.withdraw(id, name, tx.now) catch refusal { fail refusal.to_error() }
     http.json_of(200, view_by_id(state, id, tx.now))
   })
 }

@@ -57,9 +57,14 @@ pub fn State.adopt(edit self, policy: Policy) {
       every other: Text {
         if @ballots.row(other) is some(ballot) and ballot.decision is none {
           ballot.proposal.from == @level
+            and ballot.proposal.to != @level
             and (pending[done..].has(other) or is_current(ballot, @level, policy))
         }
       }
+    }
+
+    invariant every other: Text {
+      @ballots.row(other)?.decision == (old @ballots).row(other)?.decision
     }
 
     _ = @ballots.update(id, ballot => ballot.votes.retain((name, _) => policy.scientists.has(name)))

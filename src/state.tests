@@ -1,5 +1,7 @@
 // These tests break each rule in `State.rules` on purpose. The routes never do, so nothing else
 // would notice if a rule were weakened or removed.
+import ./ballot { Outcome }
+import ./policy { Quorum }
 
 const noon = Moment.from_seconds(1_800_014_400)
 
@@ -239,4 +241,70 @@ test "a new round keeps no vote, even one that the evidence doesn't predate" {
     kept = before.votes.get(("b", "v2")) else panic("Cy has voted")
     edit_ballot(edit state, ballot => ballot.votes["cy"] = kept)
   }) == "only late evidence starts a new round"
+}
+
+const no_grounds = "a ballot is decided only on its grounds"
+
+fn close(edit state: State, outcome: Outcome, at: Moment = noon, quorum: Quorum = 2) {
+  edit_ballot(edit state, ballot => ballot.decision = Decision { outcome, at, quorum })
+}
+
+test "a ballot isn't decided without grounds" {
+  expect as_bo(half_way(:warning), state => close(edit state, each(Outcome.all))) == no_grounds
+}
+
+test "a ballot with a quorum can't be marked as carried without setting the level" {
+  expect as_bo(half_way(:warning), state => {
+    stuff(edit state, yes("bo"), yes("bo"))
+    close(edit state, :carried)
+  }) == no_grounds
+}
+
+test "a ballot can't carry along with another, or on a vote that isn't the caller's" {
+  var before = half_way(:warning)
+  before.propose("other", "ann", :advisory, "tremor", noon)
+  expect as_bo(before, state => {
+    force(edit state, :warning, [yes("bo")])
+    _ = state.ballots.update("other", ballot => ballot.decide(:carried, before.policy, noon))
+  }) == no_grounds
+
+  stuff(edit before, yes("cy"), yes("cy"))
+  expect as_bo(before, state => force(edit state, :warning, [])) == no_grounds
+}
+
+test "a withdrawal is the proposing scientist's, and has the time and the quorum" {
+  (role, at, quorum, broken) = each(
+    (access.scientist_role, noon, 2, ""),
+    (access.observer_role, noon, 2, no_grounds),
+    (access.scientist_role, noon - 1h, 2, no_grounds),
+    (access.scientist_role, noon, 1, no_grounds),
+  )
+
+  expect broken_rule(
+    half_way(:warning),
+    "ann",
+    role,
+    state => close(edit state, :withdrawn, at, quorum),
+  ) == broken
+}
+
+test "the ballot that set the level changes only with the level" {
+  expect as_bo(half_way(:warning), state => state.set_by = "b")
+    == "the level changes only with a quorum"
+}
+
+test "a ballot starts as a scientist's own proposal" {
+  rule = "a ballot starts as a scientist's own proposal"
+  fair = Proposal { from: :normal, to: :watch, proposer: "bo", reason: "tremor", proposed_at: noon }
+  (proposal, role, broken) = each(
+    (fair, access.scientist_role, ""),
+    (fair, access.observer_role, rule),
+    (Proposal { ..fair, proposer: "ann" }, access.scientist_role, rule),
+    (Proposal { ..fair, from: :warning }, access.scientist_role, rule),
+    (Proposal { ..fair, to: :normal }, access.scientist_role, rule),
+    (Proposal { ..fair, proposed_at: noon - 1h }, access.scientist_role, rule),
+  )
+
+  expect broken_rule(State {}, "bo", role, state => state.ballots.insert("b", Ballot { proposal }))
+    == broken
 }

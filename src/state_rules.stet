@@ -4,7 +4,7 @@ part of state
 pub State is saved_state.Stored {
   fn rules(before: State, after: State, edit tx: Tx) {
     // A new field won't compile until it's listed here.
-    State { level, set_by: _, policy, last_unrest, evidence, ballots, votes } = after
+    State { level, set_by, policy, last_unrest, evidence, ballots, votes } = after
 
     // Any route could make a change that has no caller, but it couldn't act for the operator too.
     is_operator = tx.caller_id == "" and tx.user_id == access.operator_name
@@ -12,7 +12,8 @@ pub State is saved_state.Stored {
     kept_policy = tx.keeps_rule("only the operator changes the policy", policy_is_fixed)
     proved require kept_policy
 
-    has_quorum = level == before.level or was_carried_by_quorum(before, after)
+    has_quorum =
+      (level == before.level and set_by == before.set_by) or was_carried_by_quorum(before, after)
     tx.guard_rule("the level changes only with a quorum", has_quorum)
 
     own_votes = ballots.all_changes(before.ballots, (_, was, now) => {
@@ -63,13 +64,10 @@ pub State is saved_state.Stored {
     kept_reports = tx.keeps_rule("evidence is filed by the observer that it names", own_reports)
     proved require kept_reports
 
-    // An observer may have a scientist's name, so the role matters too.
     own_records = votes.all_new_values(
       before.votes,
       vote => vote.scientist,
-      name => name == tx.user_id
-        and tx.role == access.scientist_role
-        and before.policy.scientists.has(name),
+      name => is_scientist(tx, name) and before.policy.scientists.has(name),
     )
 
     kept_records = tx.keeps_rule("a recorded vote is the duty scientist's own", own_records)
@@ -119,6 +117,19 @@ pub State is saved_state.Stored {
     kept_report_dates = tx.keeps_rule("a report is dated by the clock", reports_are_dated)
     proved require kept_report_dates
 
+    has_grounds = ballots.all_changes(before.ballots, (id, _, now) => {
+      now is not some(ballot) or is_decided_rightly(before, after, tx, id, ballot)
+    })
+
+    tx.guard_rule("a ballot is decided only on its grounds", has_grounds)
+
+    proposals_are_own = ballots.all_changes(before.ballots, (_, was, now) => {
+      was is not none or (now is some(ballot) and is_proposed_rightly(before, tx, ballot))
+    })
+
+    kept_new = tx.keeps_rule("a ballot starts as a scientist's own proposal", proposals_are_own)
+    proved require kept_new
+
     // The quorum and the quiet period are proved for every state that the server can reach.
     if not tx.skips_proof {
       // The harm itself, which is about the reports and doesn't trust `last_unrest`.
@@ -134,6 +145,8 @@ pub State is saved_state.Stored {
       proved require if before.counts_recorded_votes() { after.counts_recorded_votes() }
       proved require if before.is_valid() { has_quorum }
       proved require if before.is_valid() { was_quiet }
+      proved require if before.is_valid() { has_grounds }
+      proved require if before.accounts_for_level() { after.accounts_for_level() }
     }
   }
 }
@@ -154,10 +167,12 @@ spec fn State.has_current_ballots(self) -> Bool {
   }
 }
 
-// A pending ballot starts from today's level, and has only the votes of today's scientists.
+// A pending ballot would move away from today's level, and has only the votes of today's
+// scientists.
 spec fn is_current(ballot: Ballot, level: Level, policy: Policy) -> Bool {
   ballot.decision is not none
     or (ballot.proposal.from == level
+      and ballot.proposal.to != level
       and every name, _ in ballot.votes { policy.scientists.has(name) })
 }
 
@@ -176,8 +191,18 @@ spec fn State.has_recorded(self, id: Str, vote: Vote) -> Bool {
   any vote_id: Text { @votes.row((id, vote_id)) == vote }
 }
 
+// The level is the first one, or that of a ballot that carried with the quorum that it shows.
+spec fn State.accounts_for_level(self) -> Bool {
+  id = @set_by else return @level == :normal
+  @ballots.row(id) is some(ballot)
+    and ballot.proposal.to == @level
+    and ballot.decision is some(decision)
+    and decision.outcome == :carried
+    and ballot.votes.count((_, vote) => vote.is_in_favor) >= decision.quorum
+}
+
 pub proof fn new_state_is_valid() {
-  claim State {}.is_valid() and State {}.counts_recorded_votes()
+  claim State {}.is_valid() and State {}.counts_recorded_votes() and State {}.accounts_for_level()
 }
 
 // The rules do their own counting, so that a slip in ballot.stet isn't repeated here.
@@ -190,6 +215,39 @@ fn was_carried_by_quorum(before: State, after: State) -> Bool {
     and was.proposal.to == after.level
     and now.votes.count((_, vote) => vote.is_in_favor) >= before.policy.quorum
     and now.votes.all((name, _) => before.policy.scientists.has(name))
+}
+
+// Whether a ballot that has just been added or edited is pending, or else has earned its outcome.
+fn is_decided_rightly(before: State, after: State, tx: Tx, id: Str, ballot: Ballot) -> Bool {
+  decision = ballot.decision else return true
+  Policy { quorum, scientists, .. } = before.policy
+  has_moved = after.level != before.level
+  decision.at == tx.now and decision.quorum == quorum and match decision.outcome {
+    // It never carries by itself, but only with the caller's vote in favor.
+    :carried => has_moved
+      and after.set_by == id
+      and was_carried_by_quorum(before, after)
+      and ballot.votes.get(tx.user_id) is some(vote)
+      and vote.is_in_favor
+      and vote.cast_at == tx.now
+    :rejected => scientists.size - ballot.votes.count((_, vote) => not vote.is_in_favor) < quorum
+    :superseded => has_moved
+    :withdrawn => is_scientist(tx, ballot.proposal.proposer)
+  }
+}
+
+fn is_proposed_rightly(before: State, tx: Tx, ballot: Ballot) -> Bool {
+  Proposal { from, to, proposer, proposed_at, .. } = ballot.proposal
+  ballot.decision is none
+    and from == before.level
+    and to != from
+    and is_scientist(tx, proposer)
+    and proposed_at == tx.now
+}
+
+// An observer may have a scientist's name, so the role matters too.
+fn is_scientist(tx: Tx, name: Str) -> Bool {
+  name == tx.user_id and tx.role == access.scientist_role
 }
 
 // Whether each vote on a ballot was there before, or is this user's own.
