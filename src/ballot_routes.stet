@@ -28,6 +28,8 @@ fn view_by_id(state: State, id: Str, now: Moment) -> BallotView {
 data NewBallot is Json { level: Level, reason: Prose }
 
 fn create(scientist: Scientist, request: Request, new: NewBallot) -> Response {
+  claim before State.propose(_, _, _, to, reason, _) { to == new.level and reason == new.reason }
+
   database.write(request, scientist.caller, (state, tx) => {
     id = tx.new_id()
     proposer = access.scientist_of(tx)
@@ -42,6 +44,10 @@ fn create(scientist: Scientist, request: Request, new: NewBallot) -> Response {
 data NewVote is Json { round: Int, in_favor: Bool }
 
 fn vote(scientist: Scientist, request: Request, id: Str, new: NewVote) -> Response {
+  claim before State.vote(_, ballot_id, _, cast) {
+    ballot_id == id and cast.round == new.round and cast.is_in_favor == new.in_favor
+  }
+
   database.write(request, scientist.caller, (state, tx) => {
     cast = Vote {
       scientist: access.scientist_of(tx),
@@ -56,6 +62,8 @@ fn vote(scientist: Scientist, request: Request, id: Str, new: NewVote) -> Respon
 }
 
 fn withdraw(scientist: Scientist, request: Request, id: Str) -> Response {
+  claim before State.withdraw(_, ballot_id, _, _) { ballot_id == id }
+
   database.write(request, scientist.caller, (state, tx) => {
     name = access.scientist_of(tx)
     state.withdraw(id, name, tx.now) catch refusal { fail refusal.to_error() }

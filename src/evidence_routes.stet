@@ -6,7 +6,7 @@ import server/verbs { Verbs }
 import ./access { Observer }
 import ./paging { Paging }
 import ./prose { Prose }
-import ./state { database, Evidence }
+import ./state { database, Evidence, State }
 
 // An observer's clock may be a little fast. A date that's further ahead is a mistake, and unrest
 // with such a date would block every downgrade until then.
@@ -39,6 +39,12 @@ type ObservedAt = Moment where it >= start_of_year_0, "is before the year 0"
 data NewEvidence is Json { description: Prose, unrest: Bool, observed_at: ObservedAt }
 
 fn file(observer: Observer, request: Request, new: NewEvidence) -> Response {
+  claim before State.file_evidence(_, _, report) {
+    report.description == new.description
+      and report.is_unrest == new.unrest
+      and report.observed_at == new.observed_at
+  }
+
   database.write(request, observer.caller, (state, tx) => {
     if new.observed_at > tx.now + max_clock_lead {
       fail error.with_field(error.bad_request("is in the future", code: "in_future"), "observed_at")

@@ -5,6 +5,14 @@ import ./policy { Policy }
 
 // The quorum and the quiet period have no defaults, since the observatory has to choose them.
 pub fn read_policy(scientists: [Text]) -> Policy {
+  claim if succeeds {
+    result.quorum <= result.scientists.size and result.quiet_period > 0s
+  }
+
+  claim if succeeds {
+    every name: Text { result.scientists.has(name) == scientists.has(name) }
+  }
+
   names = Set.of(scientists)
 
   // Votes are counted by name, so "Ann" and "ann" would let one person count twice.

@@ -72,7 +72,7 @@ pub fn State.adopt(edit self, policy: Policy) {
 }
 
 pub fn State.file_evidence(edit self, id: Str, report: Evidence) {
-  claim @evidence.row(id) == report and @level == old @level
+  claim succeeds and @evidence.row(id) == report and @level == old @level
 
   @evidence.insert(id, report)
   if report.is_unrest {
@@ -97,6 +97,13 @@ pub fn State.pending_ids(self) -> List<Text> {
 
 // Each level has at most one pending ballot, so that its supporters aren't split between two.
 pub fn State.propose(edit self, id: Str, proposer: Str, to: Level, reason: Prose, now: Moment) {
+  claim succeeds == (to != @level and not (old self).has_pending_ballot_for(to))
+  claim if succeeds {
+    @ballots.row(id) is some(ballot)
+      and ballot.proposal.to == to
+      and ballot.proposal.reason == reason
+  }
+
   if to == @level { fail Refusal.same_level }
   if @pending_ids().any(other => @ballots.get(other)?.proposal.to == to) {
     fail Refusal.already_proposed
@@ -115,6 +122,15 @@ pub fn State.vote(edit self, id: Str, vote_id: Str, vote: Vote) {
   claim if succeeds { @votes.row((id, vote_id)) == vote }
   claim if succeeds { @votes.count_under(id) == (old @votes).count_under(id) + 1 }
   claim if succeeds and (old self).is_valid() { @is_valid() }
+
+  // Only a missing quorum, or unrest before a downgrade, keeps a vote in favor from carrying it.
+  claim if succeeds and @ballots.row(id) is some(ballot) {
+    (ballot.decision?.outcome == :carried)
+      == (vote.is_in_favor
+        and ballot.votes.count((_, each) => each.is_in_favor) >= @policy.quorum
+        and (Int(ballot.proposal.to) >= Int(ballot.proposal.from)
+          or @policy.is_quiet(@last_unrest, vote.cast_at)))
+  }
 
   // A ballot that carries does set the level.
   claim if succeeds and @ballots.row(id) is some(ballot) and ballot.decision?.outcome == :carried {
@@ -141,6 +157,12 @@ pub fn State.vote(edit self, id: Str, vote_id: Str, vote: Vote) {
 }
 
 pub fn State.withdraw(edit self, id: Str, scientist: Str, now: Moment) {
+  claim succeeds
+    == ((old @ballots).row(id) is some(ballot)
+      and ballot.decision is none
+      and ballot.proposal.proposer == scientist)
+  claim if succeeds { @ballots.row(id)?.decision?.outcome == :withdrawn }
+
   var ballot = @ballots.get(id) else fail Refusal.not_found
   ballot.withdraw(scientist, @policy, now)
   @ballots.put(id, ballot)
@@ -172,4 +194,10 @@ fn State.supersede_pending(edit self, now: Moment) {
 spec fn is_closed(was: Ballot?, now: Ballot?, decision: Decision) -> Bool {
   ballot = was else return now is none
   identical(now, some(Ballot { ..ballot, decision: ballot.decision else decision }))
+}
+
+spec fn State.has_pending_ballot_for(self, level: Level) -> Bool {
+  any id: Text {
+    @ballots.row(id) is some(ballot) and ballot.decision is none and ballot.proposal.to == level
+  }
 }

@@ -147,6 +147,7 @@ pub State is saved_state.Stored {
       proved require if before.is_valid() { was_quiet }
       proved require if before.is_valid() { has_grounds }
       proved require if before.accounts_for_level() { after.accounts_for_level() }
+      proved require if before.accounts_for_unrest() { after.accounts_for_unrest() }
     }
   }
 }
@@ -201,8 +202,17 @@ spec fn State.accounts_for_level(self) -> Bool {
     and ballot.votes.count((_, vote) => vote.is_in_favor) >= decision.quorum
 }
 
+// A downgrade is never blocked by unrest that nobody reported.
+spec fn State.accounts_for_unrest(self) -> Bool {
+  last = @last_unrest else return true
+  any id: Text {
+    @evidence.row(id) is some(report) and report.is_unrest and report.observed_at == last
+  }
+}
+
 pub proof fn new_state_is_valid() {
-  claim State {}.is_valid() and State {}.counts_recorded_votes() and State {}.accounts_for_level()
+  claim State {}.is_valid() and State {}.counts_recorded_votes()
+  claim State {}.accounts_for_level() and State {}.accounts_for_unrest()
 }
 
 // The rules do their own counting, so that a slip in ballot.stet isn't repeated here.
