@@ -1,134 +1,164 @@
-// Compares the state with a model that's written from the spec's words, and calls none of the code.
-// The model keeps plain histories, and works out counts, rounds and quiet from them each time.
-import ./ballot { Vote }
-import ./policy { Level, Policy }
-import ./state { Evidence, State }
+// A model that's written from the words of the spec and NOTES.md, and calls none of the code. It
+// keeps plain histories, and works out counts and quiet from them each time.
 
-const quorum = 2
-const quiet_hours = 3
-const names: List<Text> = ["ann", "bo", "cy"]
+pub const names: List<Text> = ["ann", "bo", "cy", "di"]
+pub const levels: List<Text> = ["normal", "advisory", "watch", "warning"]
 
 // Few and small, so that steps often meet, and times often tie.
-type Who = Int where 0 <= it < 3
-type Hours = Int where 0 <= it <= 4
-type Rank = Int where 0 <= it < 4
+pub type Who = Int where 0 <= it < 4
+pub type Rank = Int where 0 <= it < 4
+pub type Minutes = Int where 0 <= it <= 4
+pub type Lead = Int where -4 <= it <= 5  // How many minutes ahead a report is dated.
+pub type Slip = Int where -2 <= it <= 1  // How far a vote's round is from the current one.
+pub type Group = Int where 1 <= it < 16  // A bit for each name.
+pub type OneToFour = Int where 1 <= it <= 4
+
+pub fn members(group: Group) -> List<Who> {
+  everyone: List<Who> = [0, 1, 2, 3]
+  everyone.filter(who => ((group >> who) & 1) == 1)
+}
+
+// The server refuses to start with a larger quorum.
+pub data Settings { on_duty: Group, quorum: OneToFour, quiet_minutes: OneToFour }
+  where quorum <= members(on_duty).size
+
+pub fn Settings.has(self, who: Who) -> Bool { members(@on_duty).has(who) }
 
 // A ballot is named by its level, and is the latest one for that level.
-type Step =
-  | pass(Hours)
-  | report(ago: Hours, is_unrest: Bool)
+pub type Step =
+  | pass(Minutes)
+  | restart(Settings)
+  | report(Lead, is_unrest: Bool)
   | propose(Who, Rank)
-  | vote(Who, Rank, is_in_favor: Bool)
-  | campaign(Rank)  // Ann proposes it, and she and Bo vote for it.
+  | vote(Who, Rank, is_in_favor: Bool, Slip)
   | withdraw(Who, Rank)
 
-data PlainBallot {
-  rank: Int,
-  proposer: Int,
+// Single steps would seldom get a ballot far, so in a campaign a group proposes a level and votes.
+pub type Move = single(Step) | campaign(Group, Rank, is_in_favor: Bool) | unanimous(Rank)
+
+pub fn Move.steps(self) -> List<Step> {
+  match self {
+    :single(step) => [step]
+    :campaign(group, rank, side) => campaign(group, rank, side)
+    :unanimous(rank) => campaign(15, rank, true)
+  }
+}
+
+fn campaign(group: Group, rank: Rank, side: Bool) -> List<Step> {
+  members(group).flat_map(who => [Step.propose(who, rank), :vote(who, rank, side, 0)])
+}
+
+pub data PlainVote {
+  who: Who,
+  round: Int,
+  is_in_favor: Bool,
+  minute: Int,
+  has_lapsed: Bool = false,
+}
+
+pub data PlainBallot {
+  rank: Rank,
+  proposer: Who,
   status: Text = "pending",
-  rounds: List<List<(Int, Bool, Int)>> = [[]],  // Each vote's scientist, side and hour.
+  round: Int = 1,
+  record: List<PlainVote> = [],
 }
 
-data Model { hour: Int = 0, rank: Int = 0, unrest: List<Int> = [], ballots: List<PlainBallot> = [] }
-
-fn PlainBallot.count(self, side: Bool) -> Int {
-  votes = @rounds[@rounds.size - 1]
-  [0, 1, 2].count(who => votes.last_where(vote => vote.0 == who) is some(last) and last.1 == side)
+// Each scientist's last vote in this round, unless they've been off duty since.
+fn PlainBallot.counted(self) -> List<PlainVote> {
+  members(15).filter_map(who => {
+    vote = try @record.last_where(each => each.who == who)
+    if vote.round == @round and not vote.has_lapsed { vote } else { none }
+  })
 }
 
-fn Model.latest(self, rank: Int) -> Int? { @ballots.find_last_where(ballot => ballot.rank == rank) }
+fn PlainBallot.count(self, side: Bool) -> Int { @counted().count(vote => vote.is_in_favor == side) }
 
-fn Model.pending(self, rank: Int) -> Int? {
+// What's compared of each ballot.
+pub data Summary { status: Text, round: Int, voters: List<(Text, Bool)>, votes_on_record: Int }
+
+pub fn PlainBallot.summary(self) -> Summary {
+  Summary {
+    status: @status,
+    round: @round,
+    voters: @counted().map(vote => (names[vote.who], vote.is_in_favor)),
+    votes_on_record: @record.size,
+  }
+}
+
+pub data Model {
+  settings: Settings,
+  minute: Int = 0,
+  rank: Rank = 0,
+  unrest: List<Int> = [],
+  ballots: List<PlainBallot> = [],
+}
+
+pub fn Model.latest(self, rank: Rank) -> Int? {
+  @ballots.find_last_where(ballot => ballot.rank == rank)
+}
+
+fn Model.pending(self, rank: Rank) -> Int? {
   @ballots.find_where(ballot => ballot.rank == rank and ballot.status == "pending")
 }
 
-fn Model.vote(edit self, who: Int, rank: Int, is_in_favor: Bool) {
-  at = @pending(rank) else return
-  round = @ballots[at].rounds.size - 1
-  @ballots[at].rounds[round].push((who, is_in_favor, @hour))
-  is_quiet = @unrest.all(hour => hour <= @hour - quiet_hours)
-  if is_in_favor and @ballots[at].count(true) >= quorum and (rank > @rank or is_quiet) {
+pub fn Model.is_quiet(self) -> Bool {
+  @unrest.all(minute => minute <= @minute - @settings.quiet_minutes)
+}
+
+// Returns whether the step is accepted.
+pub fn Model.apply(edit self, step: Step) -> Bool {
+  match step {
+    :pass(minutes) => @minute += minutes
+    :restart(settings) => @restart(settings)
+    :report(lead, is_unrest) => @report(@minute + lead, is_unrest)
+    :propose(who, rank) => {
+      if not @settings.has(who) or rank == @rank or @pending(rank) is not none { return false }
+      @ballots.push(PlainBallot { rank, proposer: who })
+    }
+    :vote(who, rank, is_in_favor, slip) => {
+      at = @pending(rank) else return false
+      if not @settings.has(who) or slip != 0 { return false }
+      @vote(at, PlainVote { who, round: @ballots[at].round, is_in_favor, minute: @minute })
+    }
+    :withdraw(who, rank) => {
+      at = @pending(rank) else return false
+      if not @settings.has(who) or @ballots[at].proposer != who { return false }
+      @ballots[at].status = "withdrawn"
+    }
+  }
+
+  true
+}
+
+fn Model.restart(edit self, settings: Settings) {
+  @settings = settings
+  for edit ballot in @ballots {
+    for edit vote in ballot.record {
+      if ballot.status == "pending" and not settings.has(vote.who) { vote.has_lapsed = true }
+    }
+  }
+}
+
+fn Model.report(edit self, happened: Int, is_unrest: Bool) {
+  if is_unrest { @unrest.push(happened) }
+  for edit ballot in @ballots {
+    is_late = ballot.counted().any(vote => happened < vote.minute)
+    if ballot.status == "pending" and is_late { ballot.round += 1 }
+  }
+}
+
+fn Model.vote(edit self, at: Int, vote: PlainVote) {
+  @ballots[at].record.push(vote)
+  (rank, quorum) = (@ballots[at].rank, @settings.quorum)
+  if vote.is_in_favor and @ballots[at].count(true) >= quorum and (rank > @rank or @is_quiet()) {
     for edit ballot in @ballots {
       if ballot.status == "pending" { ballot.status = "superseded" }
     }
 
     @ballots[at].status = "carried"
     @rank = rank
-  } else if @ballots[at].count(false) > names.size - quorum {
+  } else if @ballots[at].count(false) > members(@settings.on_duty).size - quorum {
     @ballots[at].status = "rejected"
-  }
-}
-
-fn Model.apply(edit self, step: Step) {
-  match step {
-    :pass(hours) => @hour += hours
-    :report(ago, is_unrest) => {
-      happened = @hour - ago
-      if is_unrest { @unrest.push(happened) }
-      for edit ballot in @ballots {
-        is_late = ballot.rounds[ballot.rounds.size - 1].any(vote => happened < vote.2)
-        if ballot.status == "pending" and is_late { ballot.rounds.push([]) }
-      }
-    }
-    :propose(who, rank) => if rank != @rank and @pending(rank) is none {
-      @ballots.push(PlainBallot { rank, proposer: who })
-    }
-    :vote(who, rank, is_in_favor) => @vote(who, rank, is_in_favor)
-    :withdraw(who, rank) => if @pending(rank) is some(at) and @ballots[at].proposer == who {
-      @ballots[at].status = "withdrawn"
-    }
-    :campaign(_) => panic("a campaign is split into its steps")
-  }
-}
-
-// Takes a step on the real state. The model says only what time it is and which ballot is meant.
-fn apply(edit state: State, model: Model, step: Step) {
-  now = Moment.epoch() + 1h * model.hour
-  match step {
-    :pass(_) | :campaign(_) => {}
-    :report(ago, is_unrest) => state.file_evidence("{state.evidence.size()}", Evidence {
-      observer: "olga",
-      description: "ash",
-      is_unrest,
-      observed_at: now - 1h * ago,
-      reported_at: now,
-    })
-    :propose(who, rank) =>
-      state.propose("{model.ballots.size}", names[who], Level.all[rank], "ash", now)
-    :vote(who, rank, is_in_favor) => {
-      at = model.latest(rank) else return
-      vote = Vote {
-        scientist: names[who],
-        round: model.ballots[at].rounds.size,
-        is_in_favor,
-        cast_at: now,
-      }
-
-      state.vote("{at}", "{state.votes.size()}", vote)
-    }
-    :withdraw(who, rank) => state.withdraw("{model.latest(rank) else return}", names[who], now)
-  }
-}
-
-fn split(step: Step) -> List<Step> {
-  :campaign(rank) = step else return [step]
-  [:propose(0, rank), :vote(0, rank, true), :vote(1, rank, true)]
-}
-
-test "the level and every ballot agree with a plain model" (steps: List<Step>) {
-  var state = State(), model = Model {}
-  state.adopt(Policy { quorum, quiet_period: 1h * quiet_hours, scientists: Set.of(names) })
-  for step in steps.flat_map(step => split(step)) {
-    // A step that the model ignores is refused, and the comparison shows if any other is.
-    apply(edit state, model, step) catch _ {}
-    model.apply(step)
-
-    expect Int(state.level) == model.rank and state.ballots.size() == model.ballots.size
-    for at, plain in model.ballots {
-      real = state.ballots.get("{at}") else panic("ballot {at} is missing")
-      expect (real.decision?.outcome.name else "pending") == plain.status
-      expect real.round == plain.rounds.size
-      expect real.in_favor() == plain.count(true) and real.against() == plain.count(false)
-    }
   }
 }
