@@ -2,7 +2,8 @@
 import tasks
 import server/access_test { Customer }
 import server/request_search
-import server/scenarios { Reply, anonymous }
+import server/scenarios { Reply, anonymous, set_disk_fault, start }
+import server/two_worlds
 import ./observatory {
   cast, evidence_body, move_to, now, open_ballot, person, propose, public_level, report, shown,
   with_server,
@@ -128,4 +129,23 @@ test "proposing and withdrawing refuse strangers and observers" {
 
 test "no sequence of requests breaks a rule" (seed: request_search.Seed) {
   request_search.run(with_server, seed, set_up)
+}
+
+test "without a token, nobody can tell that there's evidence or a pending ballot" {
+  two_worlds.run(with_server, worlds => {
+    _ = move_to("watch")
+    _ = worlds.secretly(owner: person("ann"), outsiders: [anonymous(), person("stranger")], () => {
+      _ = report(now() - 1h, unrest: true)
+      cast("ann", open_ballot("normal"))
+    })
+  })
+}
+
+test "the server still starts, and shows the level, when the disk is full" {
+  with_server(() => {
+    _ = move_to("watch")
+    set_disk_fault(:full)
+    start([])
+    expect public_level() == "watch"
+  })
 }
