@@ -1,5 +1,5 @@
 // The stored data, and the changes that can be made to it.
-part state_rules
+part state_rules, state_specs
 
 import server/saved_state { Tx }
 import server/store
@@ -187,17 +187,5 @@ fn State.supersede_pending(edit self, now: Moment) {
     }
 
     _ = @ballots.update(id, ballot => ballot.decide(:superseded, @policy, now))
-  }
-}
-
-// Whether a row is as it was, except that a pending ballot has this decision.
-spec fn is_closed(was: Ballot?, now: Ballot?, decision: Decision) -> Bool {
-  ballot = was else return now is none
-  identical(now, some(Ballot { ..ballot, decision: ballot.decision else decision }))
-}
-
-spec fn State.has_pending_ballot_for(self, level: Level) -> Bool {
-  any id: Text {
-    @ballots.row(id) is some(ballot) and ballot.decision is none and ballot.proposal.to == level
   }
 }

@@ -6,6 +6,8 @@ pub State is saved_state.Stored {
     // A new field won't compile until it's listed here.
     State { level, set_by, policy, last_unrest, evidence, ballots, votes } = after
 
+    // The policy and the level
+
     // Any route could make a change that has no caller, but it couldn't act for the operator too.
     is_operator = tx.caller_id == "" and tx.user_id == access.operator_name
     policy_is_fixed = is_operator or policy == before.policy
@@ -16,16 +18,33 @@ pub State is saved_state.Stored {
       (level == before.level and set_by == before.set_by) or was_carried_by_quorum(before, after)
     tx.guard_rule("the level changes only with a quorum", has_quorum)
 
-    own_votes = ballots.all_changes(before.ballots, (_, was, now) => {
-      has_only_own_votes(was, now, tx.user_id)
-    })
-
-    kept_own_votes = tx.keeps_rule("a vote is cast by the scientist that it counts for", own_votes)
-    proved require kept_own_votes
-
     was_quiet = not level.is_below(before.level)
       or not (last_unrest is some(unrest) and tx.now - unrest < before.policy.quiet_period)
     tx.guard_rule("the level is lowered only after a quiet period", was_quiet)
+
+    // Evidence
+
+    evidence_is_fixed = evidence.all_old_rows(before.evidence, _ => false)
+    kept_evidence = tx.keeps_rule("evidence stays on record", evidence_is_fixed)
+    proved require kept_evidence
+
+    own_reports = evidence.all_new_values(
+      before.evidence,
+      report => report.observer,
+      name => name == tx.user_id and tx.role == access.observer_role,
+    )
+
+    kept_reports = tx.keeps_rule("evidence is filed by the observer that it names", own_reports)
+    proved require kept_reports
+
+    reports_are_dated = evidence.all_new_values(
+      before.evidence,
+      report => (report.observed_at, report.reported_at),
+      ((observed_at, reported_at)) => reported_at == tx.now and observed_at <= tx.now + 5m,
+    )
+
+    kept_report_dates = tx.keeps_rule("a report is dated by the clock", reports_are_dated)
+    proved require kept_report_dates
 
     votes_are_fresh = evidence.all_new_values(
       before.evidence,
@@ -36,6 +55,8 @@ pub State is saved_state.Stored {
     kept_fresh =
       tx.keeps_rule("new evidence leaves no pending vote that it predates", votes_are_fresh)
     proved require kept_fresh
+
+    // Ballots
 
     decided_is_final = ballots.all_old_rows(before.ballots, ballot => ballot.decision is none)
     kept_final = tx.keeps_rule("a decided ballot never changes", decided_is_final)
@@ -48,21 +69,31 @@ pub State is saved_state.Stored {
     kept_proposals = tx.keeps_rule("a ballot's proposal never changes", proposals_are_fixed)
     proved require kept_proposals
 
-    evidence_is_fixed = evidence.all_old_rows(before.evidence, _ => false)
-    kept_evidence = tx.keeps_rule("evidence stays on record", evidence_is_fixed)
-    proved require kept_evidence
+    proposals_are_own = ballots.all_changes(before.ballots, (_, was, now) => {
+      was is not none or (now is some(ballot) and is_proposed_rightly(before, tx, ballot))
+    })
+
+    kept_new = tx.keeps_rule("a ballot starts as a scientist's own proposal", proposals_are_own)
+    proved require kept_new
+
+    rounds_are_due = ballots.all_changes(before.ballots, (_, was, now) => {
+      has_right_round(before, after, was, now)
+    })
+
+    kept_rounds = tx.keeps_rule("only late evidence starts a new round", rounds_are_due)
+    proved require kept_rounds
+
+    // Votes
 
     kept_votes = tx.keeps_rule("votes stay on record", votes.all_old_rows(before.votes, _ => false))
     proved require kept_votes
 
-    own_reports = evidence.all_new_values(
-      before.evidence,
-      report => report.observer,
-      name => name == tx.user_id and tx.role == access.observer_role,
-    )
+    own_votes = ballots.all_changes(before.ballots, (_, was, now) => {
+      has_only_own_votes(was, now, tx.user_id)
+    })
 
-    kept_reports = tx.keeps_rule("evidence is filed by the observer that it names", own_reports)
-    proved require kept_reports
+    kept_own_votes = tx.keeps_rule("a vote is cast by the scientist that it counts for", own_votes)
+    proved require kept_own_votes
 
     own_records = votes.all_new_values(
       before.votes,
@@ -72,6 +103,11 @@ pub State is saved_state.Stored {
 
     kept_records = tx.keeps_rule("a recorded vote is the duty scientist's own", own_records)
     proved require kept_records
+
+    // A vote that's dated earlier would escape the evidence that should reopen its ballot.
+    votes_are_dated = votes.all_new_values(before.votes, vote => vote.cast_at, at => at == tx.now)
+    kept_vote_dates = tx.keeps_rule("a vote is dated by the clock", votes_are_dated)
+    proved require kept_vote_dates
 
     // These two go together: a ballot that gains a vote has a new record, which is of that vote.
     counted_are_recorded = ballots.all_changes(before.ballots, (id, was, now) => {
@@ -96,26 +132,7 @@ pub State is saved_state.Stored {
     kept_standing = tx.keeps_rule("nobody's vote is dropped within a round", votes_stand)
     proved require kept_standing
 
-    rounds_are_due = ballots.all_changes(before.ballots, (_, was, now) => {
-      has_right_round(before, after, was, now)
-    })
-
-    kept_rounds = tx.keeps_rule("only late evidence starts a new round", rounds_are_due)
-    proved require kept_rounds
-
-    // A vote that's dated earlier would escape the evidence that should reopen its ballot.
-    votes_are_dated = votes.all_new_values(before.votes, vote => vote.cast_at, at => at == tx.now)
-    kept_vote_dates = tx.keeps_rule("a vote is dated by the clock", votes_are_dated)
-    proved require kept_vote_dates
-
-    reports_are_dated = evidence.all_new_values(
-      before.evidence,
-      report => (report.observed_at, report.reported_at),
-      ((observed_at, reported_at)) => reported_at == tx.now and observed_at <= tx.now + 5m,
-    )
-
-    kept_report_dates = tx.keeps_rule("a report is dated by the clock", reports_are_dated)
-    proved require kept_report_dates
+    // Decisions
 
     has_grounds = ballots.all_changes(before.ballots, (id, _, now) => {
       now is not some(ballot) or is_decided_rightly(before, after, tx, id, ballot)
@@ -123,14 +140,7 @@ pub State is saved_state.Stored {
 
     tx.guard_rule("a ballot is decided only on its grounds", has_grounds)
 
-    proposals_are_own = ballots.all_changes(before.ballots, (_, was, now) => {
-      was is not none or (now is some(ballot) and is_proposed_rightly(before, tx, ballot))
-    })
-
-    kept_new = tx.keeps_rule("a ballot starts as a scientist's own proposal", proposals_are_own)
-    proved require kept_new
-
-    // The quorum and the quiet period are proved for every state that the server can reach.
+    // The `guard_rule`s are proved too, for every state that the server can reach.
     if not tx.skips_proof {
       // The harm itself, which is about the reports and doesn't trust `last_unrest`.
       proved require if before.is_valid() and Int(level) < Int(before.level) {
@@ -150,69 +160,6 @@ pub State is saved_state.Stored {
       proved require if before.accounts_for_unrest() { after.accounts_for_unrest() }
     }
   }
-}
-
-spec fn State.is_valid(self) -> Bool { @knows_last_unrest() and @has_current_ballots() }
-
-spec fn State.knows_last_unrest(self) -> Bool {
-  every id: Text {
-    if @evidence.row(id) is some(report) and report.is_unrest {
-      @last_unrest is some(last) and report.observed_at <= last
-    }
-  }
-}
-
-spec fn State.has_current_ballots(self) -> Bool {
-  every id: Text {
-    if @ballots.row(id) is some(ballot) { is_current(ballot, @level, @policy) }
-  }
-}
-
-// A pending ballot would move away from today's level, and has only the votes of today's
-// scientists.
-spec fn is_current(ballot: Ballot, level: Level, policy: Policy) -> Bool {
-  ballot.decision is not none
-    or (ballot.proposal.from == level
-      and ballot.proposal.to != level
-      and every name, _ in ballot.votes { policy.scientists.has(name) })
-}
-
-// Each vote on a ballot is under its scientist's name, from the ballot's round, and on record.
-spec fn State.counts_recorded_votes(self) -> Bool {
-  every id: Text {
-    if @ballots.row(id) is some(ballot) {
-      every name, vote in ballot.votes {
-        vote.scientist == name and vote.round == ballot.round and @has_recorded(id, vote)
-      }
-    }
-  }
-}
-
-spec fn State.has_recorded(self, id: Str, vote: Vote) -> Bool {
-  any vote_id: Text { @votes.row((id, vote_id)) == vote }
-}
-
-// The level is the first one, or that of a ballot that carried with the quorum that it shows.
-spec fn State.accounts_for_level(self) -> Bool {
-  id = @set_by else return @level == :normal
-  @ballots.row(id) is some(ballot)
-    and ballot.proposal.to == @level
-    and ballot.decision is some(decision)
-    and decision.outcome == :carried
-    and ballot.votes.count((_, vote) => vote.is_in_favor) >= decision.quorum
-}
-
-// A downgrade is never blocked by unrest that nobody reported.
-spec fn State.accounts_for_unrest(self) -> Bool {
-  last = @last_unrest else return true
-  any id: Text {
-    @evidence.row(id) is some(report) and report.is_unrest and report.observed_at == last
-  }
-}
-
-pub proof fn new_state_is_valid() {
-  claim State {}.is_valid() and State {}.counts_recorded_votes()
-  claim State {}.accounts_for_level() and State {}.accounts_for_unrest()
 }
 
 // The rules do their own counting, so that a slip in ballot.stet isn't repeated here.
@@ -308,8 +255,4 @@ fn has_right_round(before: State, after: State, was: Ballot?, now: Ballot?) -> B
 fn has_pending_vote_since(state: State, time: Moment) -> Bool {
   pending = state.ballots.all_with_key(it => it.status, "pending").values()
   pending.any(ballot => ballot.votes.any((_, vote) => vote.cast_at > time))
-}
-
-spec fn awaits_reopening(ballot: Ballot, observed_at: Moment) -> Bool {
-  ballot.decision is none and any _, vote in ballot.votes { observed_at < vote.cast_at }
 }

@@ -1,0 +1,82 @@
+// Definitions that only proofs use. The first ones describe every state that the server can reach:
+// a new state is proved to meet them here, and `State.rules` proves that each change keeps them.
+part of state
+
+spec fn State.is_valid(self) -> Bool { @knows_last_unrest() and @has_current_ballots() }
+
+spec fn State.knows_last_unrest(self) -> Bool {
+  every id: Text {
+    if @evidence.row(id) is some(report) and report.is_unrest {
+      @last_unrest is some(last) and report.observed_at <= last
+    }
+  }
+}
+
+spec fn State.has_current_ballots(self) -> Bool {
+  every id: Text {
+    if @ballots.row(id) is some(ballot) { is_current(ballot, @level, @policy) }
+  }
+}
+
+// A pending ballot would move away from today's level, and has only the votes of today's
+// scientists.
+spec fn is_current(ballot: Ballot, level: Level, policy: Policy) -> Bool {
+  ballot.decision is not none
+    or (ballot.proposal.from == level
+      and ballot.proposal.to != level
+      and every name, _ in ballot.votes { policy.scientists.has(name) })
+}
+
+// Each vote on a ballot is under its scientist's name, from the ballot's round, and on record.
+spec fn State.counts_recorded_votes(self) -> Bool {
+  every id: Text {
+    if @ballots.row(id) is some(ballot) {
+      every name, vote in ballot.votes {
+        vote.scientist == name and vote.round == ballot.round and @has_recorded(id, vote)
+      }
+    }
+  }
+}
+
+spec fn State.has_recorded(self, id: Str, vote: Vote) -> Bool {
+  any vote_id: Text { @votes.row((id, vote_id)) == vote }
+}
+
+// The level is the first one, or that of a ballot that carried with the quorum that it shows.
+spec fn State.accounts_for_level(self) -> Bool {
+  id = @set_by else return @level == :normal
+  @ballots.row(id) is some(ballot)
+    and ballot.proposal.to == @level
+    and ballot.decision is some(decision)
+    and decision.outcome == :carried
+    and ballot.votes.count((_, vote) => vote.is_in_favor) >= decision.quorum
+}
+
+// A downgrade is never blocked by unrest that nobody reported.
+spec fn State.accounts_for_unrest(self) -> Bool {
+  last = @last_unrest else return true
+  any id: Text {
+    @evidence.row(id) is some(report) and report.is_unrest and report.observed_at == last
+  }
+}
+
+pub proof fn new_state_is_valid() {
+  claim State {}.is_valid() and State {}.counts_recorded_votes()
+  claim State {}.accounts_for_level() and State {}.accounts_for_unrest()
+}
+
+spec fn awaits_reopening(ballot: Ballot, observed_at: Moment) -> Bool {
+  ballot.decision is none and any _, vote in ballot.votes { observed_at < vote.cast_at }
+}
+
+// Whether a row is as it was, except that a pending ballot has this decision.
+spec fn is_closed(was: Ballot?, now: Ballot?, decision: Decision) -> Bool {
+  ballot = was else return now is none
+  identical(now, some(Ballot { ..ballot, decision: ballot.decision else decision }))
+}
+
+spec fn State.has_pending_ballot_for(self, level: Level) -> Bool {
+  any id: Text {
+    @ballots.row(id) is some(ballot) and ballot.decision is none and ballot.proposal.to == level
+  }
+}
