@@ -47,4 +47,5 @@
 - The server won't start if the quorum is more than the number of scientists, the quiet period is
   zero, a token is in both lists, or two scientists' names differ only in case.
 - After a restart with new settings, pending ballots lose the votes of scientists who are no longer
-  listed, and follow the new quorum and quiet period from their next vote.
+  listed, and follow the new quorum and quiet period from their next vote. A lost vote doesn't
+  come back if its scientist does, and evidence that predates only lost votes reopens nothing.

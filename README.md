@@ -57,25 +57,55 @@ newest first. All but the pending ballots come in pages: pass `?limit=` (up to 2
 
 ## What's proved, and what isn't
 
-**Proved** of the stored data, for every route, taking the store library's word for what it does:
+**Proved** of the stored data, for every route:
+- No request changes the quorum, the quiet period or the list of scientists.
 - The level changes only when a pending ballot for that level carries, with a quorum of current
-  scientists in favor.
-- A ballot counts one vote for each name, and only the caller with that name can cast it.
+  scientists in favor. Every ballot that's marked as carried had that quorum, and set the level.
 - The level is never lowered while the record has unrest that happened in the quiet period,
-  whenever it was reported.
-- New evidence leaves no pending ballot with a vote that it predates.
+  whenever it was reported. The unrest that blocks a downgrade is always from a report on record.
+- A ballot counts one vote for each name. Only a duty scientist who's signed in as a scientist,
+  under that name, can cast it, and it's dated by the server's clock.
+- Each vote that counts is from its ballot's current round, and is in the record of votes. It stays
+  until its scientist votes again or goes off duty, or the ballot reopens.
+- New evidence leaves no pending ballot with a vote that it predates. Nothing else reopens a
+  ballot, and a new round starts with no votes.
+- A ballot is rejected only when a quorum is out of reach, superseded only when another carries,
+  and withdrawn only by its proposer.
+- Reports and proposals name their caller, who has the right role, and the time that they arrived.
+  No report is dated more than five minutes ahead.
 - Decided ballots, proposals, evidence and the record of votes are never edited or removed.
 
-Of the functions that the routes call, it's also proved that a scientist's vote in a pending
-ballot's current round is accepted and recorded, that only a missing quorum or recent unrest keeps a
-vote in favor from carrying a ballot, and that filing evidence records it and doesn't move the
-level. That the routes pass them what the caller sent is only tested.
+**Proved** of the functions that the routes call, so that refusing everything wouldn't pass:
+- A duty scientist's vote in a pending ballot's current round is accepted and recorded. Only a
+  missing quorum, or recent unrest before a downgrade, keeps a vote in favor from carrying it.
+- Any other level can be proposed unless it has a pending ballot, and a proposer can withdraw a
+  pending ballot.
+- Filing evidence records it, and doesn't move the level.
+- When a route calls one of these, it passes the ballot's id and the fields of the parsed request
+  unchanged. That it does make the call, and what it replies, are only tested.
+- Settings that are accepted have a quorum that the scientists can reach, and a quiet period above
+  zero.
 
-**Checked at run time:** each change is tested against the rules in that list before it's saved,
-and so is the rule that evidence comes from the observer whom it names.
+**Where the proofs stop:**
+- They take the store library's word for what it does, and sign-in's for a caller's name and role.
+- They say nothing of a call that panics, which saves nothing.
+- Those about the level, the outcomes and the votes that count follow the data from an empty store.
+  Nothing checks the rows that are already there when the server starts.
 
-**Only tested:** sign-in and roles, reading the settings, the JSON that comes in and goes out,
-rejecting, superseding and withdrawing ballots, and what happens in races, crashes and disk faults.
+**Checked at run time:** each change is also tested against the first list before it's saved. That
+test trusts the stored time of the last unrest, which only the proofs tie to the reports.
+
+**Only tested:**
+- Which name and role a token has, and that someone without a token learns nothing of the evidence
+  or the pending ballots.
+- That the stored policy is the one in the settings.
+- The JSON that comes in and goes out, including the level that `GET /level` shows.
+- That a ballot does get rejected once a quorum is out of reach.
+- What happens in races, crashes and disk faults.
+
+The state and the whole server are also compared with a plain model (src/model.tests), on generated
+steps. Those have one to four scientists under any quorum, restarts with new settings, votes for
+the wrong round, and reports that are late or dated ahead.
 
 **Trusted:** the machine's clock, the times that observers give, and that the operator gives each
 person just one name.
