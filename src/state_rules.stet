@@ -111,7 +111,7 @@ pub State is saved_state.Stored {
 
     // These two go together: a ballot that gains a vote has a new record, which is of that vote.
     counted_are_recorded = ballots.all_changes(before.ballots, (id, was, now) => {
-      gains_no_vote(was, now) or votes.count_under(id) > before.votes.count_under(id)
+      votes.count_under(id) > before.votes.count_under(id) or gains_no_vote(was, now)
     })
 
     kept_counted = tx.keeps_rule("a vote that counts is on record", counted_are_recorded)
