@@ -1,5 +1,5 @@
 #!/usr/bin/env python3
-"""Runs the built server: the largest inputs, many callers at once, and a kill."""
+"""Runs the built server: the largest inputs, many callers at once, a kill and a full store."""
 import http.client
 import json
 import os
@@ -17,7 +17,7 @@ def token(name):
     return f"{name}-0123456789abcdef"
 
 
-def start():
+def start(**changes):
     settings = {
         "OBSERVER_TOKENS": f"olga:{token('olga')}",
         "SCIENTIST_TOKENS": ",".join(f"{name}:{token(name)}" for name in SCIENTISTS),
@@ -25,7 +25,7 @@ def start():
         "QUIET_PERIOD": "72h",
     }
     server = subprocess.Popen(
-        [os.environ["PROGRAM"]], env=os.environ | settings, stdout=subprocess.PIPE
+        [os.environ["PROGRAM"]], env=os.environ | settings | changes, stdout=subprocess.PIPE
     )
     assert server.stdout.readline(), "the server didn't start"
     return server
@@ -55,8 +55,8 @@ def every_row(path, field):
     return rows
 
 
-def propose(level):
-    status, ballot = call(SCIENTISTS[0], "/ballots", {"level": level, "reason": LONGEST_TEXT})
+def propose(level, reason=LONGEST_TEXT):
+    status, ballot = call(SCIENTISTS[0], "/ballots", {"level": level, "reason": reason})
     assert status == 201, ballot
     return f"/ballots/{ballot['id']}"
 
@@ -66,9 +66,9 @@ def everyone_votes(ballot, round):
     return at_once(lambda name: call(name, f"{ballot}/votes", body)[0], SCIENTISTS)
 
 
-def report_unrest(hours_ago):
+def report_unrest(hours_ago, description=LONGEST_TEXT):
     observed_at = (datetime.now(timezone.utc) - timedelta(hours=hours_ago)).isoformat()
-    body = {"description": LONGEST_TEXT, "unrest": True, "observed_at": observed_at}
+    body = {"description": description, "unrest": True, "observed_at": observed_at}
     return call("olga", "/evidence", body)[0]
 
 
@@ -96,5 +96,19 @@ try:
 
     server.terminate()
     assert server.wait(timeout=30) == 0, "the server didn't stop cleanly"
+finally:
+    server.kill()
+
+server = start(DATA="full", STET_MEMORY="80M", QUORUM="3")
+try:
+    # One observer fills the store, until not even the shortest report fits.
+    for description in [LONGEST_TEXT, "Ash"]:
+        assert any(report_unrest(1, description) == 507 for _ in range(50_000))
+
+    # The scientists can still raise the level.
+    ballot = propose("warning", reason="Ash plume")
+    for name in SCIENTISTS[:3]:
+        assert call(name, f"{ballot}/votes", {"round": 1, "in_favor": True})[0] == 200
+    assert call("olga", "/level")[1]["level"] == "warning"
 finally:
     server.kill()
