@@ -11,6 +11,11 @@
 - **Should unrest that happens after a vote cancel that vote?** It doesn't predate the vote, so here
   it only blocks the downgrade. To be safe, a blocked downgrade never carries by itself: once the
   quiet period is over, it takes one more vote in favor, which may be a repeated one.
+- **Should a caller have a quota?** None has, since the spec gives no rate and a quota could turn away
+  real unrest. But the record only grows, and it's in memory, so one token can fill it (about 40,000
+  of the longest reports for each 256 MB). Everyone's reports are then refused until the operator
+  raises `STET_MEMORY`. Just short of that, a long report of unrest can be refused while a
+  downgrade's votes still fit. The alternatives are a daily quota, or keeping the evidence on disk.
 
 ## Rules that must always hold
 1. The level never changes without a quorum of duty scientists in favor of that very level.
@@ -41,8 +46,10 @@
   evidence in `reopened_by`.
 - `observed_at` needs a time zone. It may be any time since the year 0, or up to five minutes ahead,
   to allow for a fast clock. A report can't be corrected or retracted.
-- A description or a reason is 1 to 4,000 bytes, and not blank. Nobody has a quota, since the
-  operator names every caller.
+- A description or a reason is 1 to 4,000 bytes, and not blank.
+- When the store is full, writes get 507. A small reserve is kept for proposing a raise and voting on
+  one, and never for a downgrade. It takes only small changes, so after a 507, try again with a
+  reason of a few lines, and no `Idempotency-Key`.
 - A scientist's token can't file evidence. Someone who does both jobs gets a token in each list.
 - The server won't start if the quorum is more than the number of scientists, the quiet period is
   zero, a token is in both lists, or two scientists' names differ only in case.
