@@ -11,6 +11,7 @@ test "the server won't start with a setting that would weaken a rule" with scena
     ("QUIET_PERIOD=0", "can't be zero"),
     ("SCIENTIST_TOKENS=ann:first-0123456789ab,ann:second-0123456789ab", "more than the 1"),
     ("SCIENTIST_TOKENS=ann:first-0123456789ab,Ann:second-0123456789ab", "in two ways"),
+    ("SCIENTIST_TOKENS=ann:first-0123456789ab,\u{200b}ann:second-0123456789ab", "in two ways"),
     ("OBSERVER_TOKENS=olga:ann-0123456789abcdef", "also in SCIENTIST_TOKENS"),
   )
 
