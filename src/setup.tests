@@ -1,3 +1,4 @@
+import system { FakeEnv }
 import server/scenarios { run_command }
 import ./main
 import ./observatory { usual_settings }
@@ -19,4 +20,42 @@ test "the server won't start with a setting that would weaken a rule" with scena
     ended = run_command("")
     expect ended.exit_code == 2 and ended.stderr.contains(complaint)
   })
+}
+
+fn environment(quiet_period: Str = "24h") -> FakeEnv {
+  FakeEnv { vars: Map.of_pairs([("QUORUM", "2"), ("QUIET_PERIOD", "{quiet_period}")]) }
+}
+
+// Ways to write a character that a reader wouldn't notice, or would take for the same name.
+table Disguise  | before: Str | space: Str {
+  plain         | ""          | " "
+  zero_width    | "\u{200b}"  | "\u{a0}"
+  byte_order    | "\u{feff}"  | "  "
+  soft_hyphen   | "\u{ad}"    | "\t"
+  right_to_left | "\u{200f}"  | "\u{2009}"
+  variation     | "\u{e0100}" | "\u{202f}"
+  capital       | ""          | " "
+  full_width    | ""          | "\u{3000}"
+}
+
+fn Disguise.spell(self, letter: u8) -> Text {
+  if letter == ' ' { return @before + @space }
+
+  match self {
+    :capital => "{Char(letter - 0x20)}"
+    :full_width => "{Char.of(u32(letter) + 0xfee0) else panic("each letter has a wide form")}"
+    else => "{@before}{Char(letter)}"
+  }
+}
+
+test "a name that reads the same never counts as a second scientist" (disguises: [Disguise; 7])
+    with Env = environment() {
+  name = "ann lee"
+  twin = List.filled_by(7, at => disguises[at].spell(name[at])).join("")
+  expect read_policy([name, twin]) fails _
+}
+
+test "scientists may have similar names" with Env = environment() {
+  names: List<Text> = ["jose", "josé", "ann lee", "annlee", "علی\u{200c}رضا", "علی", "佐藤", "左藤"]
+  expect read_policy(names).scientists == Set.of(names)
 }
