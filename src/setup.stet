@@ -16,7 +16,7 @@ pub fn read_policy(scientists: [Text]) -> Policy {
   names = Set.of(scientists)
 
   // Votes are counted by name, so "Ann" and "ann" would let one person count twice.
-  if Set.of(scientists.map(name => unicode.name_key(name))).size < names.size {
+  if Set.of(scientists.map(name => as_read(name))).size < names.size {
     fail settings.invalid("SCIENTIST_TOKENS", "spells one name in two ways")
   }
 
@@ -30,4 +30,11 @@ pub fn read_policy(scientists: [Text]) -> Policy {
   if quiet_period == 0s { fail settings.invalid("QUIET_PERIOD", "can't be zero") }
 
   Policy { quorum, quiet_period, scientists: names }
+}
+
+// A name without the differences that a reader wouldn't notice: case, spacing, the width of its
+// letters, and invisible characters.
+fn as_read(name: Str) -> Text {
+  visible = unicode.split_where(name, c => unicode.is_default_ignorable(c)).join("")
+  unicode.name_key(unicode.words(unicode.nfkc(visible)).join(" "))
 }
