@@ -1,7 +1,7 @@
 import system { FakeEnv }
-import server/scenarios { run_command }
+import server/scenarios { kill, listen_at, run_command, start }
 import ./main
-import ./observatory { usual_settings }
+import ./observatory { cast, open_ballot, shown, tokens, usual_settings, with_server }
 
 test "the server won't start with a setting that would weaken a rule" with scenarios {
   (setting, complaint) = each(
@@ -19,6 +19,20 @@ test "the server won't start with a setting that would weaken a rule" with scena
   scenarios.run(main.main, autostart: false, settings: usual_settings() + [setting], () => {
     ended = run_command("")
     expect ended.exit_code == 2 and ended.stderr.contains(complaint)
+  })
+}
+
+test "a start that fails takes nobody's vote away" with scenarios {
+  (mistake, exit_code) = each(("PORT=9000", 1), ("HOSTS=/", 2), ("QUORUM=3", 2))
+  with_server(() => {
+    id = open_ballot("watch")
+    voted = cast("ann", id)
+    kill()
+
+    listen_at("another program", 9000)
+    expect run_command("{mistake} SCIENTIST_TOKENS={tokens(["bo", "cy"])}").exit_code == exit_code
+    start([])
+    expect shown(id).body == voted.body
   })
 }
 
