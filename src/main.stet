@@ -33,8 +33,10 @@ fn main() {
   policy = setup.read_policy(roster.scientist_names())
   http_config = http.Config { max_body: 65_536, logged_params: ["id"] }
 
-  // Check the settings first, since opening the data may upgrade it, and that can't be undone.
+  // Check the settings and take the port first. Opening the data may upgrade it, adopting the
+  // policy may drop votes, and neither can be undone.
   http_config.validate(host)
+  config.reserve_port(host, port)
   store = database.open()
   operator = store.operator()
   with saved_state.Store = take store {
