@@ -10,6 +10,7 @@ test "the server won't start with a setting that would weaken a rule" with scena
     ("QUORUM=4", "more than the 3 scientists"),
     ("QUIET_PERIOD=", "QUIET_PERIOD"),
     ("QUIET_PERIOD=0", "can't be zero"),
+    ("QUIET_PERIOD=9999y", "QUIET_PERIOD"),
     ("SCIENTIST_TOKENS=ann:first-0123456789ab,ann:second-0123456789ab", "more than the 1"),
     ("SCIENTIST_TOKENS=ann:first-0123456789ab,Ann:second-0123456789ab", "in two ways"),
     ("SCIENTIST_TOKENS=ann:first-0123456789ab,\u{200b}ann:second-0123456789ab", "in two ways"),
