@@ -1,4 +1,5 @@
 import system { FakeEnv }
+import time
 import server/scenarios { kill, listen_at, run_command, start }
 import ./main
 import ./observatory { cast, open_ballot, shown, tokens, usual_settings, with_server }
@@ -73,4 +74,21 @@ test "a name that reads the same never counts as a second scientist" (disguises:
 test "scientists may have similar names" with Env = environment() {
   names: List<Text> = ["jose", "josé", "ann lee", "annlee", "علی\u{200c}رضا", "علی", "佐藤", "左藤"]
   expect read_policy(names).scientists == Set.of(names)
+}
+
+type Years = Int where 1 <= it <= 36_000  // A setting can't be longer.
+type Century = Int where 0 <= it <= 10
+
+test "a client can read the end of any quiet period that's accepted" (
+  years: Years,
+  century: Century,
+) with Env = environment("{years}y") {
+  policy = read_policy(["ann", "bo"]) catch _ {
+    expect years > 1_000
+    return
+  }
+
+  unrest = Moment.epoch() + 24h * 36_500 * century
+  until = policy.blocked_until(unrest, now: unrest) else panic("the unrest has just happened")
+  expect time.parse("{until}") == unrest + 24h * 365 * years
 }
