@@ -52,8 +52,8 @@
   reason of a few lines, and no `Idempotency-Key`.
 - A scientist's token can't file evidence. Someone who does both jobs gets a token in each list.
 - The server won't start if the quorum is more than the number of scientists, the quiet period is
-  zero, a token is in both lists, or two scientists' names differ only in case, spacing, the width
-  of their letters or invisible characters.
+  zero or over 1,000 years, a token is in both lists, or two scientists' names differ only in case,
+  spacing, the width of their letters or invisible characters.
 - After a restart with new settings, pending ballots lose the votes of scientists who are no longer
   listed, and follow the new quorum and quiet period from their next vote. A lost vote doesn't
   come back if its scientist does, and evidence that predates only lost votes reopens nothing.

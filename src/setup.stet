@@ -3,6 +3,9 @@ import settings
 import unicode
 import ./policy { Policy }
 
+// A quiet period has to end by the year 9999, or we couldn't send that time as RFC 3339.
+const max_quiet_years = 1_000
+
 // The quorum and the quiet period have no defaults, since the observatory has to choose them.
 pub fn read_policy(scientists: [Text]) -> Policy {
   claim if succeeds {
@@ -28,6 +31,9 @@ pub fn read_policy(scientists: [Text]) -> Policy {
   quiet_period =
     settings.duration("QUIET_PERIOD") else fail settings.invalid("QUIET_PERIOD", "is required")
   if quiet_period == 0s { fail settings.invalid("QUIET_PERIOD", "can't be zero") }
+  if quiet_period > 24h * 365 * max_quiet_years {
+    fail settings.invalid("QUIET_PERIOD", "is over {max_quiet_years} years")
+  }
 
   Policy { quorum, quiet_period, scientists: names }
 }
