@@ -13,7 +13,7 @@ import ./ballot_routes
 import ./evidence_routes
 import ./level_routes
 import ./setup
-import ./state { database }
+import ./state { database, State }
 
 fn add_routes(edit router: http.Router<Text>) {
   // Only the operator may change the policy (state_rules.stet), and no route can pose as them.
@@ -26,6 +26,11 @@ fn add_routes(edit router: http.Router<Text>) {
 }
 
 fn main() {
+  // Every rule is about the stored policy, so that has to be the one in the settings.
+  claim before State.adopt(_, adopted) {
+    any setup.read_policy returned read { read == adopted }
+  }
+
   system.private_file_modes()  // so that this machine's other users can't read what it saves
   host = settings.host("HOST") else "127.0.0.1"
   port = settings.port("PORT") else 8080
@@ -41,6 +46,8 @@ fn main() {
   operator = store.operator()
   with saved_state.Store = take store {
     database.change(rules.no_caller(), (state, tx) => {
+      claim if succeeds { state.policy == policy }
+
       tx.allow_when_full()  // A full store should still start, and show the level.
       access.act_as_operator(edit tx, operator)
       state.adopt(policy)

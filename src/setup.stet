@@ -16,6 +16,11 @@ pub fn read_policy(scientists: [Text]) -> Policy {
     every name: Text { result.scientists.has(name) == scientists.has(name) }
   }
 
+  claim if succeeds {
+    settings.int(name: "QUORUM") returned some(result.quorum)
+      and settings.duration(name: "QUIET_PERIOD") returned some(result.quiet_period)
+  }
+
   names = Set.of(scientists)
 
   // Votes are counted by name, so "Ann" and "ann" would let one person count twice.
