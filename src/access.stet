@@ -11,6 +11,9 @@ import ./refusal { Refusal }
 pub const observer_role = 1
 pub const scientist_role = 2
 
+// The store's rules tell callers apart by these, and a change with no caller has the role 0.
+claim observer_role != scientist_role and observer_role != 0 and scientist_role != 0
+
 pub const operator_name = "(operator)"
 
 // Makes a change the operator's, as the one that adopts the settings has to be.

@@ -19,6 +19,12 @@ fn add_routes(edit router: http.Router<Text>) {
   // Only the operator may change the policy (state_rules.stet), and no route can pose as them.
   claim never uses saved_state.Tx.act_for
 
+  // The store's rules would let any of a scientist's requests vote or withdraw in their name.
+  claim never uses State.vote except [ballot_routes.vote]
+  claim never uses State.withdraw except [ballot_routes.withdraw]
+  claim never uses State.propose except [ballot_routes.create]
+  claim never uses State.file_evidence except [evidence_routes.file]
+
   ballot_routes.add_routes(edit router)
   evidence_routes.add_routes(edit router)
   level_routes.add_routes(edit router)

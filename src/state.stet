@@ -104,6 +104,8 @@ pub fn State.propose(edit self, id: Str, proposer: Str, to: Level, reason: Prose
       and ballot.proposal.reason == reason
   }
 
+  claim identical(@votes, old @votes)  // Proposing a level isn't a vote for it.
+
   if to == @level { fail Refusal.same_level }
   if @pending_ids().any(other => @ballots.get(other)?.proposal.to == to) {
     fail Refusal.already_proposed
@@ -120,6 +122,7 @@ pub fn State.vote(edit self, id: Str, vote_id: Str, vote: Vote) {
       and ballot.round == vote.round
       and @policy.scientists.has(vote.scientist))
   claim if succeeds { @votes.row((id, vote_id)) == vote }
+  claim if succeeds { @votes.differs_only_at(old @votes, (id, vote_id)) }
   claim if succeeds { @votes.count_under(id) == (old @votes).count_under(id) + 1 }
   claim if succeeds and (old self).is_valid() { @is_valid() }
 
@@ -162,6 +165,8 @@ pub fn State.withdraw(edit self, id: Str, scientist: Str, now: Moment) {
       and ballot.decision is none
       and ballot.proposal.proposer == scientist)
   claim if succeeds { @ballots.row(id)?.decision?.outcome == :withdrawn }
+  claim if succeeds { @ballots.differs_only_at(old @ballots, id) }
+  claim identical(@votes, old @votes)
 
   var ballot = @ballots.get(id) else fail Refusal.not_found
   ballot.withdraw(scientist, @policy, now)
