@@ -135,6 +135,12 @@ pub fn State.vote(edit self, id: Str, vote_id: Str, vote: Vote) {
           or @policy.is_quiet(@last_unrest, vote.cast_at)))
   }
 
+  // A vote leaves the ballot pending only if a quorum is still within reach.
+  claim if succeeds and @ballots.row(id) is some(ballot) and ballot.decision is none {
+    @policy.scientists.size - ballot.votes.count((_, each) => not each.is_in_favor)
+      >= @policy.quorum
+  }
+
   // A ballot that carries does set the level.
   claim if succeeds and @ballots.row(id) is some(ballot) and ballot.decision?.outcome == :carried {
     @level == ballot.proposal.to and @set_by == id
