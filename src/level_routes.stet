@@ -4,7 +4,7 @@ import time
 import server/http { Anyone, SignedIn }
 import server/verbs { Verbs }
 import ./policy { Level }
-import ./state { database }
+import ./state { database, State }
 
 pub fn add_routes(edit router: http.Router<Text>) {
   router.read("GET /level", show_level)
@@ -15,8 +15,11 @@ data LevelView { level: Level, since: Moment? }
 LevelView is Json { writes_null = true }
 
 // The level is public, so this needs no token, and names nobody.
-fn show_level(_: Anyone) -> LevelView {
-  state = database.state()
+fn show_level(_: Anyone) -> LevelView { view_level(database.state()) }
+
+fn view_level(state: State) -> LevelView {
+  claim result.level == state.level
+
   id = state.set_by else return LevelView { level: state.level, since: none }
   decision = state.ballots.get(id)?.decision else panic("the ballot that set the level is decided")
   LevelView { level: state.level, since: decision.at }
