@@ -16,6 +16,9 @@
   of the longest reports for each 256 MB). Everyone's reports are then refused until the operator
   raises `STET_MEMORY`. Just short of that, a long report of unrest can be refused while a
   downgrade's votes still fit. The alternatives are a daily quota, or keeping the evidence on disk.
+- **Should a new observatory take a deliberate step to create?** Today a start with no data begins at
+  `normal`, so a wrong folder or a missing volume lowers the public level with no ballot, unless the
+  operator has set `DATA_THERE=1`. The alternative is to refuse unless told that it's the first start.
 
 ## Rules that must always hold
 1. The level never changes without a quorum of duty scientists in favor of that very level.

@@ -26,6 +26,10 @@ Those four settings are required, and are read at each start. Tokens are `name:t
 real ones should be random, as from `openssl rand -hex 16`. `HOST` and `PORT` default to
 127.0.0.1:8080, and `DATA` to the folder data/. Behind a proxy, list its public names in `HOSTS`.
 
+**After the first start, set `DATA_THERE=1`.** Without it, a server that can't find its data starts
+afresh, and shows the level `normal`. The records are held in memory as well as on disk, so keep
+them under half of `STET_MEMORY`, which defaults to the container's or the machine's.
+
 In another terminal, report unrest and raise the level:
 
     as() { curl -s -H "Authorization: Bearer $1-example-token" "127.0.0.1:8080$2" --json "$3"; }
