@@ -82,17 +82,24 @@ newest first. All but the pending ballots come in pages: pass `?limit=` (up to 2
 **Proved** of the functions that the routes call, so that refusing everything wouldn't pass:
 - A duty scientist's vote in a pending ballot's current round is accepted and recorded. Only a
   missing quorum, or recent unrest before a downgrade, keeps a vote in favor from carrying it.
+- A vote leaves its ballot pending only if a quorum is still within reach.
 - Any other level can be proposed unless it has a pending ballot, and a proposer can withdraw a
   pending ballot.
 - Filing evidence records it, and doesn't move the level.
-- When a route calls one of these, it passes the ballot's id and the fields of the parsed request
-  unchanged. That it does make the call, and what it replies, are only tested.
+- A vote is recorded on no other ballot, and proposing or withdrawing casts none.
+- Only its own route can vote, propose, withdraw or file evidence. It passes the ballot's id and the
+  fields of the parsed request unchanged. That it does make the call, and what it replies, are only
+  tested.
+- The function that opens a full store's reserve to a ballot never does so for a downgrade.
+- The view that `GET /level` is made from has the stored level.
 - Settings that are accepted have a quorum that the scientists can reach, and a quiet period above
-  zero.
+  zero. The change that a start makes stores that very quorum and quiet period.
 
 **Where the proofs stop:**
 - They take the store library's word for what it does, and sign-in's for a caller's name and role.
+- They count names, and not people.
 - They say nothing of a call that panics, which saves nothing.
+- A valid request can still be refused by the store, as when it's full.
 - Those about the level, the outcomes and the votes that count follow the data from an empty store.
   Nothing checks the rows that are already there when the server starts.
 
@@ -102,9 +109,10 @@ test trusts the stored time of the last unrest, which only the proofs tie to the
 **Only tested:**
 - Which name and role a token has, and that someone without a token learns nothing of the evidence
   or the pending ballots.
-- That the stored policy is the one in the settings.
-- The JSON that comes in and goes out, including the level that `GET /level` shows.
-- That a ballot does get rejected once a quorum is out of reach.
+- That the stored scientists are those with tokens, that two names which read the same are refused,
+  and that a start with a bad setting or a busy port drops no vote.
+- The JSON that comes in and goes out.
+- That the level can still be raised once reports have filled the memory.
 - What happens in races, crashes and disk faults.
 
 The state and the whole server are also compared with a plain model (src/model.tests), on generated
