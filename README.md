@@ -87,9 +87,9 @@ newest first. All but the pending ballots come in pages: pass `?limit=` (up to 2
   pending ballot.
 - Filing evidence records it, and doesn't move the level.
 - A vote is recorded on no other ballot, and proposing or withdrawing casts none.
-- Only its own route can vote, propose, withdraw or file evidence. It passes the ballot's id and the
-  fields of the parsed request unchanged. That it does make the call, and what it replies, are only
-  tested.
+- The functions that vote, propose, withdraw and file evidence are each called by just their own
+  route. It passes the ballot's id and the fields of the parsed request unchanged. That it does make
+  the call, and what it replies, are only tested.
 - The function that opens a full store's reserve to a ballot never does so for a downgrade.
 - The view that `GET /level` is made from has the stored level.
 - Settings that are accepted have a quorum that the scientists can reach, and a quiet period above
