@@ -1,7 +1,7 @@
 import server/scenarios { anonymous, day, start, wait }
 import ./observatory {
-  cast, move_to, now, open_ballot, public_level, report, person, propose, refusal, shown, tokens,
-  with_server,
+  cast, move_to, now, open_ballot, public_level, report, person, propose, refusal, shown, tally,
+  tokens, with_server,
 }
 
 with scenarios
@@ -140,6 +140,29 @@ test "unrest after the last vote blocks a downgrade without reopening it" {
     _ = report(now() - 1m, unrest: true)
     blocked = cast("bo", id)
     expect blocked.int_at("in_favor") == 2 and blocked.text_at("status") == "pending"
+  })
+}
+
+test "a vote from before an eruption doesn't lower the level" {
+  with_server(() => {
+    start(["QUIET_PERIOD=1h"])
+    _ = move_to("warning")
+    id = open_ballot("normal")
+    _ = cast("ann", id)
+    wait(10m)
+    erupted_at = now() - 5m
+    eruption = report(erupted_at, unrest: true).text_at("id")
+    reopened = shown(id)
+    expect tally(reopened) == "pending in round 2, 0 to 0"
+    expect reopened.text_at("reopened_by") == eruption
+    expect reopened.text_at("blocked_until") == "{erupted_at + 1h}"
+
+    wait(56m)
+    expect refusal(cast("bo", id, round: 1)) == "409 wrong_round"
+    expect tally(cast("bo", id, round: 2)) == "pending in round 2, 1 to 0"
+    expect public_level() == "warning"
+    expect cast("ann", id, round: 2).text_at("status") == "carried" and public_level() == "normal"
+    expect person("olga").get("/ballots/{id}/votes").int_at("votes.size") == 3
   })
 }
 

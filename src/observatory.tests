@@ -63,6 +63,12 @@ pub fn move_to(level: Str) -> Text {
   id
 }
 
+// Where a ballot stands, with its votes for and against, as in "pending in round 2, 1 to 0".
+pub fn tally(ballot: Reply) -> Text {
+  votes = "{ballot.int_at("in_favor")} to {ballot.int_at("against")}"
+  "{ballot.text_at("status")} in round {ballot.int_at("round")}, {votes}"
+}
+
 pub fn public_level() -> Text { anonymous().get("/level").text_at("level") }
 
 // The status and the error code, as in "409 decided".
