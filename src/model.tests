@@ -144,7 +144,8 @@ fn Model.report(edit self, happened: Int, is_unrest: Bool) {
   if is_unrest { @unrest.push(happened) }
   for edit ballot in @ballots {
     is_late = ballot.counted().any(vote => happened < vote.minute)
-    if ballot.status == "pending" and is_late { ballot.round += 1 }
+    is_overtaken = is_unrest and ballot.rank < @rank and not ballot.counted().is_empty()
+    if ballot.status == "pending" and (is_late or is_overtaken) { ballot.round += 1 }
   }
 }
 

@@ -111,6 +111,21 @@ test "new evidence leaves no pending vote that it predates" {
     == "new evidence leaves no pending vote that it predates"
 }
 
+test "no vote from before a report of unrest lowers the level" {
+  rule = "no vote from before a report of unrest lowers the level"
+  (to, is_unrest, broken) =
+    each((Level.normal, true, rule), (Level.normal, false, ""), (Level.warning, true, ""))
+  report = seen(noon + each(0s, 5m), is_unrest)
+  expect as_olga(half_way(to), state => state.evidence.insert("e", report)) == broken
+}
+
+test "a change that files unrest can't lower the level too" {
+  expect as_olga(half_way(:normal), state => {
+    state.evidence.insert("e", seen(noon - 100h, true))
+    force(edit state, :normal, [yes("bo")])
+  }) == "no vote from before a report of unrest lowers the level"
+}
+
 test "a decided ballot never changes" {
   var before = half_way(:warning)
   before.vote("b", "v2", yes("bo"))

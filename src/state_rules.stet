@@ -56,6 +56,18 @@ pub State is saved_state.Stored {
       tx.keeps_rule("new evidence leaves no pending vote that it predates", votes_are_fresh)
     proved require kept_fresh
 
+    // This goes by the order of the changes and not by any date, so no clock can get around it.
+    unrest_is_heeded = evidence.all_new_values(
+      before.evidence,
+      report => report.is_unrest,
+      is_unrest => not is_unrest
+        or not (level.is_below(before.level) or has_vote_on_lowering(after)),
+    )
+
+    kept_heeded =
+      tx.keeps_rule("no vote from before a report of unrest lowers the level", unrest_is_heeded)
+    proved require kept_heeded
+
     // Ballots
 
     decided_is_final = ballots.all_old_rows(before.ballots, ballot => ballot.decision is none)
@@ -256,3 +268,10 @@ fn has_pending_vote_since(state: State, time: Moment) -> Bool {
   pending = state.ballots.all_with_key(it => it.status, "pending").values()
   pending.any(ballot => ballot.votes.any((_, vote) => vote.cast_at > time))
 }
+
+fn has_vote_on_lowering(state: State) -> Bool {
+  pending = state.ballots.all_with_key(it => it.status, "pending").values()
+  pending.any(ballot => would_lower(ballot) and not ballot.votes.is_empty())
+}
+
+fn would_lower(ballot: Ballot) -> Bool { Int(ballot.proposal.to) < Int(ballot.proposal.from) }
