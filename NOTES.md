@@ -8,9 +8,6 @@
 - **When does the quiet period run?** We take it to be the stretch of time that ends at the moment
   of the downgrade. It doesn't start with the proposal or with the last raise, so with no recent
   unrest on record, a quorum can lower the level at once.
-- **Should unrest that happens after a vote cancel that vote?** It doesn't predate the vote, so here
-  it only blocks the downgrade. To be safe, a blocked downgrade never carries by itself: once the
-  quiet period is over, it takes one more vote in favor, which may be a repeated one.
 - **Should a caller have a quota?** None has, since the spec gives no rate and a quota could turn away
   real unrest. But the record only grows, and it's in memory, so one token can fill it (about 40,000
   of the longest reports for each 256 MB). Everyone's reports are then refused until the operator
@@ -26,14 +23,17 @@
 3. The level is never lowered if unrest happened during the quiet period, however late it was
    reported.
 4. Evidence that predates a vote on a pending ballot reopens that ballot, and the earlier votes no
-   longer count.
+   longer count. Any report of unrest, whenever it happened, does the same to each pending downgrade
+   that has a vote that counts, for or against. So no vote that was cast before unrest was filed
+   counts toward lowering the level. Nothing else reopens a ballot, and a report adds one round at
+   most.
 5. A ballot that's decided never changes.
 6. Evidence and votes stay on record, exactly as they were accepted.
 7. No request changes the quorum, the quiet period or the list of scientists. Only a start does.
 8. Only a scientist's token votes, even if an observer has the same name, and a vote is dated by the
    server's clock.
 9. Each vote that counts is from its ballot's current round, and is in the record of votes. It counts
-   until its scientist votes again or goes off duty, or late evidence reopens the ballot.
+   until its scientist votes again or goes off duty, or the ballot reopens.
 10. A ballot that's marked as carried had a quorum, and set the level. Otherwise a ballot ends only
     when a quorum is out of reach, another ballot carries, or its proposer withdraws it.
 
@@ -43,6 +43,10 @@
 - Votes against are no veto. A ballot is rejected only when so many are against it that the other
   scientists can't make a quorum. The same level can then be proposed again.
 - A pending ballot doesn't expire.
+- A downgrade with no votes keeps its round when unrest is filed. Votes that are cast after the
+  report count, even while the downgrade is blocked.
+- A report reopens ballots only as it's filed. A start reopens none, so a ballot that an earlier
+  version saved keeps its votes, even those from before unrest that's already on record.
 - Evidence that happened at the very instant of a vote doesn't predate it. Unrest that happened
   exactly one quiet period ago no longer blocks.
 - A vote for any round but the current one gets 409 `wrong_round`. A reopened ballot names the

@@ -10,6 +10,8 @@ scientists propose a level and vote on it. The levels are `normal` (where it sta
   even a repeated one.
 - **Late evidence** of any kind that predates a vote on a pending ballot starts a new `round`, and
   everyone has to vote again. It never alters a decided ballot.
+- **Any report of unrest** also starts a new round on each pending downgrade that has a vote,
+  whenever the unrest happened.
 - **Competing proposals** run side by side, one for each level. The first to carry supersedes the
   rest.
 
@@ -71,8 +73,10 @@ newest first. All but the pending ballots come in pages: pass `?limit=` (up to 2
   under that name, can cast it, and it's dated by the server's clock.
 - Each vote that counts is from its ballot's current round, and is in the record of votes. It stays
   until its scientist votes again or goes off duty, or the ballot reopens.
-- New evidence leaves no pending ballot with a vote that it predates. Nothing else reopens a
-  ballot, and a new round starts with no votes.
+- New evidence leaves no pending ballot with a vote that it predates, and a new report of unrest
+  leaves no vote at all on a pending downgrade. So no vote that was cast before that report counts
+  toward lowering the level.
+- Nothing else reopens a ballot. A report adds one round at most, which starts with no votes.
 - A ballot is rejected only when a quorum is out of reach, superseded only when another carries,
   and withdrawn only by its proposer.
 - Reports and proposals name their caller, who has the right role, and the time that they arrived.

@@ -70,22 +70,30 @@ pub fn Ballot.cast(edit self, vote: Vote, policy: Policy, last_unrest: Moment?) 
   }
 }
 
-// Starts a new round if the evidence predates any vote. All the votes go, even those that it
-// doesn't predate, since none of the voters had seen it.
-pub fn Ballot.reopen_if_late(edit self, evidence_id: Str, observed_at: Moment) {
-  spec is_late = (old @decision) is none
-    and any _, vote in (old @votes) { observed_at < vote.cast_at }
-  claim if is_late {
+// Starts a new round if the evidence predates any vote, or if it's of unrest and this is a
+// downgrade that has a vote. All the votes go, even those that it doesn't predate, since none of
+// the voters had seen it.
+pub fn Ballot.reopen_if_stale(edit self, evidence_id: Str, observed_at: Moment, is_unrest: Bool) {
+  spec is_stale = (old self).has_stale_vote(observed_at, is_unrest)
+  claim if is_stale {
     @votes.is_empty() and @round == old @round + 1 and @decision is none
   }
 
-  claim if not is_late { identical(self, old self) }
+  claim if not is_stale { identical(self, old self) }
 
-  if @is_pending() and @votes.any((_, vote) => observed_at < vote.cast_at) {
+  is_late = @votes.any((_, vote) => observed_at < vote.cast_at)
+  is_overtaken = is_unrest and @is_downgrade() and not @votes.is_empty()
+  if @is_pending() and (is_late or is_overtaken) {
     @votes.clear()
     @round += 1
     @reopened_by = evidence_id
   }
+}
+
+pub spec fn Ballot.has_stale_vote(self, observed_at: Moment, is_unrest: Bool) -> Bool {
+  @decision is none
+    and ((any _, vote in @votes { observed_at < vote.cast_at })
+      or (is_unrest and Int(@proposal.to) < Int(@proposal.from) and @votes.size > 0))
 }
 
 pub fn Ballot.withdraw(edit self, scientist: Str, policy: Policy, now: Moment) {

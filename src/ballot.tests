@@ -55,17 +55,18 @@ test "a stranger can't vote, and nobody can once it's decided" {
   expect outcome(:normal, :watch, [yes("ann"), yes("bo"), no("ann")]) fails :decided
 }
 
-test "evidence reopens a ballot only if it predates a vote" {
+test "evidence reopens a raise only if it predates a vote" {
   (observed_at, round, votes_left) =
     each((noon - 1us, 2, 0), (noon + 1h - 1us, 2, 0), (noon + 1h, 1, 2))
   var ballot = proposed(:normal, :watch)
   for vote in [yes("ann"), no("bo", noon + 1h)] { ballot.cast(vote, two_of_four, none) }
-  ballot.reopen_if_late("e", observed_at)
+  ballot.reopen_if_stale("e", observed_at, is_unrest: each(true, false))
   expect ballot.round == round and ballot.votes.size == votes_left
 }
 
 test "a ballot with no votes has nothing to reopen" {
-  var ballot = proposed(:normal, :watch)
-  ballot.reopen_if_late("e", noon - 1h)
-  expect ballot == proposed(:normal, :watch)
+  to = each(Level.normal, Level.warning)
+  var ballot = proposed(:watch, to)
+  ballot.reopen_if_stale("e", noon - 1h, is_unrest: each(true, false))
+  expect ballot == proposed(:watch, to)
 }

@@ -131,18 +131,6 @@ test "unrest that's reported late blocks a pending downgrade" {
   })
 }
 
-test "unrest after the last vote blocks a downgrade without reopening it" {
-  with_server(() => {
-    _ = move_to("watch")
-    id = open_ballot("advisory")
-    _ = cast("ann", id)
-    wait(10m)
-    _ = report(now() - 1m, unrest: true)
-    blocked = cast("bo", id)
-    expect blocked.int_at("in_favor") == 2 and blocked.text_at("status") == "pending"
-  })
-}
-
 test "a vote from before an eruption doesn't lower the level" {
   with_server(() => {
     start(["QUIET_PERIOD=1h"])

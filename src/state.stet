@@ -79,15 +79,16 @@ pub fn State.file_evidence(edit self, id: Str, report: Evidence) {
     @last_unrest = max(@last_unrest else report.observed_at, report.observed_at)
   }
 
+  Evidence { observed_at, is_unrest, .. } = report
   pending = @pending_ids()
   for done, ballot_id in pending {
     invariant every other: Text {
-      if @ballots.row(other) is some(ballot) and awaits_reopening(ballot, report.observed_at) {
+      if @ballots.row(other) is some(ballot) and ballot.has_stale_vote(observed_at, is_unrest) {
         pending[done..].has(other)
       }
     }
 
-    _ = @ballots.update(ballot_id, ballot => ballot.reopen_if_late(id, report.observed_at))
+    _ = @ballots.update(ballot_id, ballot => ballot.reopen_if_stale(id, observed_at, is_unrest))
   }
 }
 

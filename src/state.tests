@@ -229,8 +229,8 @@ fn reopen(edit state: State, round: Int, report: Str) {
   })
 }
 
-test "only late evidence starts a new round" {
-  (before, rule) = (half_way(:warning), "only late evidence starts a new round")
+test "only evidence that outdates a vote starts a new round" {
+  (before, rule) = (half_way(:warning), "only evidence that outdates a vote starts a new round")
   (observed_at, round, report, broken) = each(
     (noon - 1us, 2, "e", ""),
     (noon, 2, "e", rule),
@@ -248,6 +248,18 @@ test "only late evidence starts a new round" {
     == rule
 }
 
+test "evidence that isn't late starts a round only if it's unrest, on a downgrade with a vote" {
+  (to, is_unrest, has_vote) =
+    (each(Level.normal, Level.warning), each(true, false), each(true, false))
+  var before = half_way(to)
+  if not has_vote { edit_ballot(edit before, ballot => ballot.votes.clear()) }
+  is_due = to == :normal and is_unrest and has_vote
+  expect as_olga(before, state => {
+    state.evidence.insert("e", seen(noon, is_unrest))
+    reopen(edit state, 2, "e")
+  }) == if is_due { "" } else { "only evidence that outdates a vote starts a new round" }
+}
+
 test "a new round keeps no vote, even one that the evidence doesn't predate" {
   var before = half_way(:warning)
   before.vote("b", "v2", Vote { ..yes("cy"), is_in_favor: false, cast_at: noon - 2h })
@@ -255,7 +267,7 @@ test "a new round keeps no vote, even one that the evidence doesn't predate" {
     state.file_evidence("e", seen(noon - 1h, false))
     kept = before.votes.get(("b", "v2")) else panic("Cy has voted")
     edit_ballot(edit state, ballot => ballot.votes["cy"] = kept)
-  }) == "only late evidence starts a new round"
+  }) == "only evidence that outdates a vote starts a new round"
 }
 
 const no_grounds = "a ballot is decided only on its grounds"

@@ -92,7 +92,8 @@ pub State is saved_state.Stored {
       has_right_round(before, after, was, now)
     })
 
-    kept_rounds = tx.keeps_rule("only late evidence starts a new round", rounds_are_due)
+    kept_rounds =
+      tx.keeps_rule("only evidence that outdates a vote starts a new round", rounds_are_due)
     proved require kept_rounds
 
     // Votes
@@ -250,7 +251,8 @@ fn keeps_votes(was: Ballot?, now: Ballot?, user: Str, policy: Policy) -> Bool {
   })
 }
 
-// A new round begins with no votes, and names a new report that predates one of the last round's.
+// A new round begins with no votes, and names a new report. That either predates one of the last
+// round's votes, or is of unrest and came after a vote on a downgrade.
 fn has_right_round(before: State, after: State, was: Ballot?, now: Ballot?) -> Bool {
   ballot = now else return true
   earlier = was else return ballot.round == 1 and ballot.reopened_by is none
@@ -261,7 +263,8 @@ fn has_right_round(before: State, after: State, was: Ballot?, now: Ballot?) -> B
   ballot.round == earlier.round + 1
     and ballot.votes.is_empty()
     and not before.evidence.has(id)
-    and earlier.votes.any((_, vote) => report.observed_at < vote.cast_at)
+    and (earlier.votes.any((_, vote) => report.observed_at < vote.cast_at)
+      or (report.is_unrest and would_lower(earlier) and not earlier.votes.is_empty()))
 }
 
 fn has_pending_vote_since(state: State, time: Moment) -> Bool {

@@ -65,10 +65,6 @@ pub proof fn new_state_is_valid() {
   claim State {}.accounts_for_level() and State {}.accounts_for_unrest()
 }
 
-spec fn awaits_reopening(ballot: Ballot, observed_at: Moment) -> Bool {
-  ballot.decision is none and any _, vote in ballot.votes { observed_at < vote.cast_at }
-}
-
 // Whether a row is as it was, except that a pending ballot has this decision.
 spec fn is_closed(was: Ballot?, now: Ballot?, decision: Decision) -> Bool {
   ballot = was else return now is none
