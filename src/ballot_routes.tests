@@ -1,7 +1,7 @@
 import server/scenarios { anonymous, day, start, wait }
 import ./observatory {
-  cast, move_to, now, open_ballot, public_level, report, person, propose, refusal, shown, tally,
-  tokens, with_server,
+  cast, evidence_body, move_to, now, open_ballot, public_level, report, person, propose, refusal,
+  shown, tally, tokens, with_server,
 }
 
 with scenarios
@@ -131,11 +131,16 @@ test "unrest that's reported late blocks a pending downgrade" {
   })
 }
 
+// Raises the level to warning under a quiet period of an hour, and returns a ballot for normal.
+fn open_downgrade() -> Text {
+  start(["QUIET_PERIOD=1h"])
+  _ = move_to("warning")
+  open_ballot("normal")
+}
+
 test "a vote from before an eruption doesn't lower the level" {
   with_server(() => {
-    start(["QUIET_PERIOD=1h"])
-    _ = move_to("warning")
-    id = open_ballot("normal")
+    id = open_downgrade()
     _ = cast("ann", id)
     wait(10m)
     erupted_at = now() - 5m
@@ -151,6 +156,87 @@ test "a vote from before an eruption doesn't lower the level" {
     expect public_level() == "warning"
     expect cast("ann", id, round: 2).text_at("status") == "carried" and public_level() == "normal"
     expect person("olga").get("/ballots/{id}/votes").int_at("votes.size") == 3
+  })
+}
+
+test "unrest reopens each downgrade that has a vote for or against, and leaves a raise alone" {
+  with_server(() => {
+    _ = move_to("watch")
+    (normal, advisory) = (open_ballot("normal"), open_ballot("advisory"))
+    warning = open_ballot("warning")
+    _ = cast("ann", normal)
+    _ = cast("bo", advisory, in_favor: false)
+    _ = cast("cy", warning)
+    wait(10m)
+    _ = report(now() - 5m, unrest: true)
+    for id in [normal, advisory] { expect tally(shown(id)) == "pending in round 2, 0 to 0" }
+    expect tally(shown(warning)) == "pending in round 1, 1 to 0"
+    expect tally(cast("ann", warning)) == "carried in round 1, 2 to 0"
+  })
+}
+
+test "a later report of no unrest leaves a downgrade's votes standing" {
+  with_server(() => {
+    id = open_downgrade()
+    _ = cast("ann", id)
+    wait(10m)
+    _ = report(now() - 5m, unrest: false)
+    expect tally(cast("bo", id)) == "carried in round 1, 2 to 0"
+  })
+}
+
+test "unrest adds no round to a downgrade without votes, and only one if it's late too" {
+  with_server(() => {
+    id = open_downgrade()
+    _ = report(now(), unrest: true)
+    expect tally(shown(id)) == "pending in round 1, 0 to 0"
+
+    wait(20m)
+    for name in ["ann", "bo"] { _ = cast(name, id) }
+    expect tally(shown(id)) == "pending in round 1, 2 to 0"
+
+    wait(10m)
+    _ = report(now() - 20m, unrest: true)
+    expect tally(shown(id)) == "pending in round 2, 0 to 0"
+
+    wait(10m)
+    for name in ["ann", "bo"] {
+      expect cast(name, id, round: 2).text_at("status") == "pending"
+    }
+
+    wait(30m)
+    expect tally(cast("bo", id, round: 2)) == "carried in round 2, 2 to 0"
+  })
+}
+
+test "unrest that's dated ahead voids the votes before it was filed, and not those after" {
+  with_server(() => {
+    id = open_downgrade()
+    _ = cast("ann", id)
+    wait(1m)
+    _ = report(now() + 3m, unrest: true)
+    expect tally(shown(id)) == "pending in round 2, 0 to 0"
+    start([])
+    expect tally(shown(id)) == "pending in round 2, 0 to 0"
+
+    wait(1m)
+    _ = cast("ann", id, round: 2)
+    wait(62m)
+    expect tally(cast("bo", id, round: 2)) == "carried in round 2, 2 to 0"
+  })
+}
+
+test "a retried report of unrest doesn't reopen a downgrade again" {
+  with_server(() => {
+    id = open_downgrade()
+    olga = person("olga").with_header("idempotency-key", "k")
+    body = evidence_body(now(), unrest: true)
+    for round in 1..=2 {
+      _ = cast("ann", id, round: round)
+      expect olga.post("/evidence", body).status() == 201
+    }
+
+    expect tally(shown(id)) == "pending in round 2, 1 to 0"
   })
 }
 

@@ -40,12 +40,13 @@ test "when two ballots get their last vote at once, only one carries" {
   })
 }
 
-test "when late unrest races a downgrade's last vote, whichever is first wins outright" {
+test "when unrest races a downgrade's last vote, whichever is first wins outright" {
+  lead = each(-1h, 1m)
   with_server(() => {
     _ = move_to("watch")
     id = open_ballot("normal")
     _ = cast("ann", id)
-    observed_at = now() - 1h
+    observed_at = now() + lead
     (voted, filed) =
       simulate(only: [], () => tasks.all(() => cast("bo", id), () => report(observed_at, true)))
     expect filed.status() == 201
