@@ -16,6 +16,11 @@ pub fn usual_settings() -> List<Text> {
   ]
 }
 
+pub fn with_empty_disk(scene: fn()) {
+  settings = usual_settings()
+  scenarios.run(main.main, autostart: false, settings: settings.map(setting => setting[..]), scene)
+}
+
 pub fn with_server(scene: fn()) {
   settings = usual_settings()
   scenarios.run(main.main, settings: settings.map(setting => setting[..]), scene)
