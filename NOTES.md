@@ -13,9 +13,6 @@
   of the longest reports for each 256 MB). Everyone's reports are then refused until the operator
   raises `STET_MEMORY`. Just short of that, a long report of unrest can be refused while a
   downgrade's votes still fit. The alternatives are a daily quota, or keeping the evidence on disk.
-- **Should a new observatory take a deliberate step to create?** Today a start with no data begins at
-  `normal`, so a wrong folder or a missing volume lowers the public level with no ballot, unless the
-  operator has set `DATA_THERE=1`. The alternative is to refuse unless told that it's the first start.
 
 ## Rules that must always hold
 1. The level never changes without a quorum of duty scientists in favor of that very level.
@@ -36,6 +33,8 @@
    until its scientist votes again or goes off duty, or the ballot reopens.
 10. A ballot that's marked as carried had a quorum, and set the level. Otherwise a ballot ends only
     when a quorum is out of reach, another ballot carries, or its proposer withdraws it.
+11. A server that can't find its observatory never shows a level. Only `FIRST_START=1` creates one,
+    and it never serves, or changes an observatory that's there.
 
 ## Other rules
 - Proposing a level isn't a vote for it. A proposal may skip levels, but can't be for the current one.
@@ -61,6 +60,9 @@
 - The server won't start if the quorum is more than the number of scientists, the quiet period is
   zero or over 1,000 years, a token is in both lists, or two scientists' names differ only in case,
   spacing, the width of their letters or invisible characters.
+- A first start needs no free port. It's refused if `DATA_THERE=1` is set and the folder has no store,
+  since that setting says that the data should be there. One that's cut short can be run again.
+- An ordinary start that finds no store creates no folder or file.
 - After a restart with new settings, pending ballots lose the votes of scientists who are no longer
   listed, and follow the new quorum and quiet period from their next vote. A lost vote doesn't
   come back if its scientist does, and evidence that predates only lost votes reopens nothing.

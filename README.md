@@ -22,15 +22,21 @@ NOTES.md has the finer rules, and the open questions.
     stet build
     export OBSERVER_TOKENS=olga:olga-example-token
     export SCIENTIST_TOKENS=ann:ann-example-token,bo:bo-example-token,cy:cy-example-token
-    QUORUM=2 QUIET_PERIOD=72h tmp/main
+    export QUORUM=2 QUIET_PERIOD=72h
+    FIRST_START=1 tmp/main   # only once: creates the observatory, and exits
+    tmp/main
 
 Those four settings are required, and are read at each start. Tokens are `name:token` pairs, and
 real ones should be random, as from `openssl rand -hex 16`. `HOST` and `PORT` default to
 127.0.0.1:8080, and `DATA` to the folder data/. Behind a proxy, list its public names in `HOSTS`.
 
-**After the first start, set `DATA_THERE=1`.** Without it, a server that can't find its data starts
-afresh, and shows the level `normal`. The records are held in memory as well as on disk, so keep
-them under half of `STET_MEMORY`, which defaults to the container's or the machine's.
+**A start that finds no observatory in `DATA` serves nothing,** and exits with 2. `FIRST_START=1`
+creates one at `normal` and exits without serving. Where there's one already, it changes nothing
+and exits with 2. Data from an earlier version needs no such step. There's no need for
+`DATA_THERE=1`, though the first start's log suggests it, and it does an ordinary start no harm.
+
+The records are held in memory as well as on disk, so keep them under half of `STET_MEMORY`, which
+defaults to the container's or the machine's.
 
 In another terminal, report unrest and raise the level:
 

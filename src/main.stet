@@ -10,6 +10,7 @@ import server/rules
 import server/saved_state
 import ./access
 import ./ballot_routes
+import ./data_folder
 import ./evidence_routes
 import ./level_routes
 import ./setup
@@ -37,9 +38,17 @@ fn main() {
     any setup.read_policy returned read { read == adopted }
   }
 
+  // Nothing is served on a first start, or until the change below has found the observatory.
+  claim before http.serve {
+    saved_state.Database.change returned _
+      and settings.bool(name: "FIRST_START") never returned some(true)
+  }
+
   system.private_file_modes()  // so that this machine's other users can't read what it saves
   host = settings.host("HOST") else "127.0.0.1"
   port = settings.port("PORT") else 8080
+  folder = settings.path("DATA") else "data"
+  is_first_start = settings.bool("FIRST_START") else false
   roster = access.read_roster()
   policy = setup.read_policy(roster.scientist_names())
   http_config = http.Config { max_body: 65_536, logged_params: ["id"] }
@@ -47,17 +56,35 @@ fn main() {
   // Check the settings and take the port first. Opening the data may upgrade it, adopting the
   // policy may drop votes, and neither can be undone.
   http_config.validate(host)
-  config.reserve_port(host, port)
-  store = database.open()
+  if not is_first_start {
+    data_folder.check_has_store(folder)
+    config.reserve_port(host, port)
+  }
+
+  store = database.open_in(folder)
   operator = store.operator()
   with saved_state.Store = take store {
     database.change(rules.no_caller(), (state, tx) => {
       claim if succeeds { state.policy == policy }
+      claim if succeeds { is_first_start == not (old state).has_observatory() }
+
+      if is_first_start and state.has_observatory() { fail data_folder.already_created(folder) }
+      if not is_first_start and not state.has_observatory() {
+        fail data_folder.no_observatory(folder)
+      }
 
       tx.allow_when_full()  // A full store should still start, and show the level.
       access.act_as_operator(edit tx, operator)
       state.adopt(policy)
     })
+
+    if is_first_start {
+      database.close()
+      Console.print(
+        "Created an observatory in {folder}, at the level normal. To serve it, start again without FIRST_START."
+      )
+      return
+    }
 
     cores.each(config.core_count(port), _ => {
       http.serve(

@@ -1,6 +1,6 @@
 // The observatory that the scenes run: its settings, its people and the requests that they send.
 import json
-import server/scenarios { Reply, TestClient, anonymous, as_user, checkpoint }
+import server/scenarios { Reply, TestClient, anonymous, as_user, checkpoint, run_command, start }
 import ./main
 
 fn token(name: Str) -> Text { "{name}-0123456789abcdef" }
@@ -22,8 +22,11 @@ pub fn with_empty_disk(scene: fn()) {
 }
 
 pub fn with_server(scene: fn()) {
-  settings = usual_settings()
-  scenarios.run(main.main, settings: settings.map(setting => setting[..]), scene)
+  with_empty_disk(() => {
+    expect run_command("FIRST_START=1").exit_code == 0
+    start([])
+    scene()
+  })
 }
 
 pub fn person(name: Str) -> TestClient {

@@ -16,7 +16,8 @@ test "the server won't start with a setting that would weaken a rule" with scena
     ("SCIENTIST_TOKENS=ann:first-0123456789ab,Ann:second-0123456789ab", "in two ways"),
     ("SCIENTIST_TOKENS=ann:first-0123456789ab,\u{200b}ann:second-0123456789ab", "in two ways"),
     ("OBSERVER_TOKENS=olga:ann-0123456789abcdef", "also in SCIENTIST_TOKENS"),
-    ("DATA_THERE=1", "doesn't contain a store"),
+    ("DATA_THERE=1", "there's no observatory"),
+    ("FIRST_START=maybe", "FIRST_START has to be true or false"),
   )
 
   scenarios.run(main.main, autostart: false, settings: usual_settings() + [setting], () => {

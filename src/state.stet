@@ -45,6 +45,9 @@ pub fn State.new() -> State { State {} }
 
 pub const database = saved_state.Database<State>.new()
 
+// A new store has no scientists, and every policy that a start adopts has at least one.
+pub fn State.has_observatory(self) -> Bool { not @policy.scientists.is_empty() }
+
 // A pending ballot loses the vote of anyone who's no longer on duty. Otherwise a scientist whose
 // name was changed in the settings could count under both names.
 pub fn State.adopt(edit self, policy: Policy) {

@@ -17,16 +17,22 @@ def token(name):
     return f"{name}-0123456789abcdef"
 
 
-def start(**changes):
+def environment(changes):
     settings = {
         "OBSERVER_TOKENS": f"olga:{token('olga')}",
         "SCIENTIST_TOKENS": ",".join(f"{name}:{token(name)}" for name in SCIENTISTS),
         "QUORUM": str(QUORUM),
         "QUIET_PERIOD": "72h",
     }
-    server = subprocess.Popen(
-        [os.environ["PROGRAM"]], env=os.environ | settings | changes, stdout=subprocess.PIPE
-    )
+    return os.environ | settings | changes
+
+
+def create(**changes):
+    subprocess.run([os.environ["PROGRAM"]], env=environment(changes | {"FIRST_START": "1"}), check=True)
+
+
+def start(**changes):
+    server = subprocess.Popen([os.environ["PROGRAM"]], env=environment(changes), stdout=subprocess.PIPE)
     assert server.stdout.readline(), "the server didn't start"
     return server
 
@@ -72,6 +78,7 @@ def report_unrest(hours_ago, description=LONGEST_TEXT):
     return call("olga", "/evidence", body)[0]
 
 
+create()
 server = start()
 try:
     # Exactly a quorum of the votes get in before the raise is decided.
@@ -99,6 +106,7 @@ try:
 finally:
     server.kill()
 
+create(DATA="full")
 server = start(DATA="full", STET_MEMORY="80M", QUORUM="3")
 try:
     # One observer fills the store, until not even the shortest report fits.
