@@ -1,6 +1,12 @@
-import server/scenarios { becomes_true, kill, start, start_command, write_file }
+import tasks
+import server/scenarios {
+  anonymous, becomes_true, kill, listen_at, power_loss, read_file_bytes, run_command, start,
+  start_command, write_file,
+}
 import ./model { Rank, levels }
-import ./observatory { move_to, public_level, with_empty_disk, with_server }
+import ./observatory {
+  cast, move_to, open_ballot, public_level, shown, tally, tokens, with_empty_disk, with_server,
+}
 
 with scenarios
 
@@ -18,6 +24,68 @@ test "a start in the wrong folder doesn't show normal" {
     for _ in 0..2 { expect_no_observatory("DATA=elsewhere") }
     start([])
     expect public_level() == "warning"
+  })
+}
+
+test "only a first start creates an observatory, and it needs no port" {
+  with_empty_disk(() => {
+    for _ in 0..2 { expect_no_observatory("") }
+    expect read_file_bytes("data/state.0") is none
+
+    listen_at("another program", 9000)
+    created = run_command("FIRST_START=1 PORT=9000")
+    expect created.exit_code == 0 and created.stdout.starts_with("Created an observatory in data")
+    power_loss()
+    start(["FIRST_START=0"])
+    expect anonymous().get("/level").body == `{"level":"normal","since":null}`
+  })
+}
+
+test "a first start changes nothing where there's an observatory" {
+  with_server(() => {
+    _ = move_to("watch")
+    id = open_ballot("warning")
+    voted = cast("cy", id)
+    kill()
+
+    refused = run_command("FIRST_START=1 SCIENTIST_TOKENS={tokens(["ann", "bo"])}")
+    expect refused.exit_code == 2 and refused.stderr.contains("already an observatory")
+    start([])
+    expect public_level() == "watch" and shown(id).body == voted.body
+    expect tally(cast("ann", id)) == "carried in round 1, 2 to 0"
+  })
+}
+
+test "a first start with a bad setting creates nothing" {
+  mistake = each("QUORUM=4", "HOSTS=/", "DATA_THERE=1")
+  with_empty_disk(() => {
+    expect run_command("FIRST_START=1 {mistake}").exit_code == 2
+    expect_no_observatory("")
+  })
+}
+
+test "of two first starts at once, just one succeeds" {
+  with_empty_disk(() => {
+    codes =
+      simulate(only: [], () => tasks.map_index(2, _ => run_command("FIRST_START=1").exit_code))
+    expect codes.sorted() == [0, 2] or codes.sorted() == [0, 3]  // 3 is for data that's in use.
+    start([])
+    expect public_level() == "normal"
+  })
+}
+
+test "whatever fails in a first start, it either made an observatory or can be run again" {
+  with_empty_disk(() => {
+    first = simulate(() => run_command("FIRST_START=1"))
+    server = start_command("PORT=8090")
+    if server.wait_for_exit(10s) is not none {
+      expect first.exit_code != 0
+      expect_no_observatory("")
+      expect run_command("FIRST_START=1").exit_code == 0
+      start([])
+    }
+
+    expect public_level() == "normal"
   })
 }
 
