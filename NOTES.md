@@ -1,18 +1,7 @@
 # Notes
 
 ## Open questions about the spec
-- **Can a stream of late reports hold up a raise?** The spec says that any evidence which predates a
-  vote reopens the ballot, so it does, even when the report is of unrest and the ballot is to raise
-  the level. In a busy crisis, scientists then have to reach a quorum between two late reports.
-  Should unrest leave the votes for a raise standing?
-- **When does the quiet period run?** We take it to be the stretch of time that ends at the moment
-  of the downgrade. It doesn't start with the proposal or with the last raise, so with no recent
-  unrest on record, a quorum can lower the level at once.
-- **Should a caller have a quota?** None has, since the spec gives no rate and a quota could turn away
-  real unrest. But the record only grows, and it's in memory, so one token can fill it (about 40,000
-  of the longest reports for each 256 MB). Everyone's reports are then refused until the operator
-  raises `STET_MEMORY`. Just short of that, a long report of unrest can be refused while a
-  downgrade's votes still fit. The alternatives are a daily quota, or keeping the evidence on disk.
+None.
 
 ## Rules that must always hold
 1. The level never changes without a quorum of duty scientists in favor of that very level.
@@ -42,6 +31,10 @@
 - Votes against are no veto. A ballot is rejected only when so many are against it that the other
   scientists can't make a quorum. The same level can then be proposed again.
 - A pending ballot doesn't expire.
+- Late evidence reopens a raise too, even if it's of unrest. So in a busy crisis, scientists have to
+  reach a quorum between two late reports.
+- The quiet period is the stretch of time that ends at the downgrade. It doesn't start with the
+  proposal or the last raise, so with no recent unrest, a quorum can undo a raise at once.
 - A downgrade with no votes keeps its round when unrest is filed. Votes that are cast after the
   report count, even while the downgrade is blocked.
 - A report reopens ballots only as it's filed. A start reopens none, so a ballot that an earlier
@@ -53,6 +46,10 @@
 - `observed_at` needs a time zone. It may be any time since the year 0, or up to five minutes ahead,
   to allow for a fast clock. A report can't be corrected or retracted.
 - A description or a reason is 1 to 4,000 bytes, and not blank.
+- There's no quota, since one could turn away real unrest. The record only grows, and it's in memory,
+  so one token can fill it (about 40,000 of the longest reports for each 256 MB). Everyone's reports
+  are then refused until the operator raises `STET_MEMORY`. Just short of that, a long report of
+  unrest can be refused while a downgrade's votes still fit.
 - When the store is full, writes get 507. A small reserve is kept for proposing a raise and voting on
   one, and never for a downgrade. It takes only small changes, so after a 507, try again with a
   reason of a few lines, and no `Idempotency-Key`.
@@ -66,3 +63,4 @@
 - After a restart with new settings, pending ballots lose the votes of scientists who are no longer
   listed, and follow the new quorum and quiet period from their next vote. A lost vote doesn't
   come back if its scientist does, and evidence that predates only lost votes reopens nothing.
+- After a restart with a higher quorum, a ballot that's out of reach ends at its next vote.

@@ -15,7 +15,7 @@ scientists propose a level and vote on it. The levels are `normal` (where it sta
 - **Competing proposals** run side by side, one for each level. The first to carry supersedes the
   rest.
 
-NOTES.md has the finer rules, and the open questions.
+NOTES.md has the finer rules.
 
 ## Running it
 
@@ -66,6 +66,13 @@ A ballot's `status` is `pending`, `carried`, `rejected`, `superseded` or `withdr
 newest first. All but the pending ballots come in pages: pass `?limit=` (up to 200), and a page's
 `next` as `?from=`. An error is `{"error": code, "message": …}`. To retry a write safely, send an
 `Idempotency-Key` header.
+
+## Limits
+
+- Idempotency keys belong to a name, across both of its roles, so clients should draw them at
+  random.
+- A `from` that isn't a page's `next` gives the first page.
+- Look-alike letters from different alphabets make two names.
 
 ## What's proved, and what isn't
 
