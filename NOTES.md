@@ -59,6 +59,8 @@ None.
   spacing, the width of their letters or invisible characters.
 - A first start needs no free port. It's refused if `DATA_THERE=1` is set and the folder has no store,
   since that setting says that the data should be there. One that's cut short can be run again.
+- A first start that finds an observatory leaves its records as they were, but opening the store
+  rewrites its files. If a server has them open, the start exits with 3.
 - An ordinary start that finds no store creates no folder or file.
 - After a restart with new settings, pending ballots lose the votes of scientists who are no longer
   listed, and follow the new quorum and quiet period from their next vote. A lost vote doesn't

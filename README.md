@@ -111,6 +111,9 @@ newest first. All but the pending ballots come in pages: pass `?limit=` (up to 2
 - The view that `GET /level` is made from has the stored level.
 - Settings that are accepted have a quorum that the scientists can reach, and a quiet period above
   zero. The change that a start makes stores that very quorum and quiet period.
+- The change that a start makes succeeds only on a store that already has scientists, or in a first
+  start, only on one that has none. The server doesn't serve until a change has succeeded, and never
+  serves with `FIRST_START=1`.
 
 **Where the proofs stop:**
 - They take the store library's word for what it does, and sign-in's for a caller's name and role.
@@ -118,7 +121,8 @@ newest first. All but the pending ballots come in pages: pass `?limit=` (up to 2
 - They say nothing of a call that panics, which saves nothing.
 - A valid request can still be refused by the store, as when it's full.
 - Those about the level, the outcomes and the votes that count follow the data from an empty store.
-  Nothing checks the rows that are already there when the server starts.
+  Nothing checks the rows that are already there when the server starts. In particular, unrest that
+  an earlier version filed may have left votes on a pending downgrade, and those still count.
 
 **Checked at run time:** each change is also tested against the first list before it's saved. That
 test trusts the stored time of the last unrest, which only the proofs tie to the reports.
@@ -128,6 +132,8 @@ test trusts the stored time of the last unrest, which only the proofs tie to the
   or the pending ballots.
 - That the stored scientists are those with tokens, that two names which read the same are refused,
   and that a start with a bad setting or a busy port drops no vote.
+- That a store has scientists just when it's an observatory, even one that an earlier version saved.
+  Also what a start says, its exit code, and that a first start which is cut short can be run again.
 - The JSON that comes in and goes out.
 - That the level can still be raised once reports have filled the memory.
 - What happens in races, crashes and disk faults.
@@ -136,5 +142,5 @@ The state and the whole server are also compared with a plain model (src/model.t
 steps. Those have one to four scientists under any quorum, restarts with new settings, votes for
 the wrong round, and reports that are late or dated ahead.
 
-**Trusted:** the machine's clock, the times that observers give, and that the operator gives each
-person just one name.
+**Trusted:** the machine's clock, the times that observers give, that the operator gives each person
+just one name, and that `DATA` doesn't name some other observatory, such as an old copy.
