@@ -30,6 +30,7 @@ pub data BallotView {
   against: Int,
   votes: List<VoteView>,
   blocked_until: Moment?,
+  blocked_by: Text?,
   decided_at: Moment?,
 }
 
@@ -58,6 +59,7 @@ pub fn view(state: State, id: Str, ballot: Ballot, now: Moment) -> BallotView {
     } else {
       none
     },
+    blocked_by: if needs_quiet { state.blocked_by(now) } else { none },
     decided_at: ballot.decision?.at,
   }
 }

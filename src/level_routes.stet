@@ -32,18 +32,20 @@ data PolicyView {
   quiet_period_seconds: time.Seconds,
   last_unrest: Moment?,
   downgrades_blocked_until: Moment?,
+  downgrades_blocked_by: Text?,
 }
 
 PolicyView is Json { writes_null = true }
 
 fn show_policy(_: SignedIn<Text>) -> PolicyView {
-  state = database.state()
+  (state, now) = (database.state(), Clock.now())
   PolicyView {
     levels: Level.all,
     scientists: state.policy.scientists.keys().sorted(),
     quorum: state.policy.quorum,
     quiet_period_seconds: state.policy.quiet_period,
     last_unrest: state.last_unrest,
-    downgrades_blocked_until: state.policy.blocked_until(state.last_unrest, Clock.now()),
+    downgrades_blocked_until: state.policy.blocked_until(state.last_unrest, now),
+    downgrades_blocked_by: state.blocked_by(now),
   }
 }

@@ -1,5 +1,5 @@
 import server/scenarios { anonymous, day, start, wait }
-import ./observatory { now, person, report, with_server }
+import ./observatory { move_to, now, open_ballot, person, report, shown, with_server }
 
 with scenarios
 
@@ -36,5 +36,25 @@ test "the quiet period runs from the latest unrest, in whatever order it was rep
 
     wait(22h)
     expect person("ann").get("/policy").json_at("downgrades_blocked_until") == "null"
+  })
+}
+
+test "what blocks is the unrest that happened last, or in a tie, was filed last" {
+  with_server(() => {
+    expect person("ann").get("/policy").json_at("downgrades_blocked_by") == "null"
+    decided = move_to("watch")
+    (downgrade, raise) = (open_ballot("normal"), open_ballot("warning"))
+    latest = now() - 2h
+    ids = [latest, latest, latest - 1us, latest - day * 365 * 100].map(
+      observed_at => report(observed_at, unrest: true).text_at("id")
+    )
+    _ = report(latest + 1h, unrest: false)
+    expect person("ann").get("/policy").text_at("downgrades_blocked_by") == ids[1]
+    expect shown(downgrade).text_at("blocked_by") == ids[1]
+    for id in [decided, raise] { expect shown(id).json_at("blocked_by") == "null" }
+
+    wait(22h)
+    expect person("ann").get("/policy").json_at("downgrades_blocked_by") == "null"
+    expect shown(downgrade).json_at("blocked_by") == "null"
   })
 }

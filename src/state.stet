@@ -17,6 +17,15 @@ pub data Evidence {
   reported_at: Moment,
 }
 
+pub data EvidenceIndexes { unrest: store.Index<(Moment, Text)> }
+
+// Unrest is in the order that it happened, and in a tie, the order that it was filed.
+pub EvidenceIndexes is store.Indexes<Text, Evidence> {
+  fn add_keys(edit self, id: Text, report: Evidence) {
+    if report.is_unrest { @unrest.add((report.observed_at, id)) }
+  }
+}
+
 pub data BallotIndexes { status: store.Index<Text> }
 
 pub BallotIndexes is store.Indexes<Text, Ballot> {
@@ -33,7 +42,8 @@ pub type State {
   pub readonly policy: Policy = Policy { quorum: 1, quiet_period: 0s, scientists: Set() },
   // When the latest unrest in `evidence` happened.
   pub readonly last_unrest: Moment? = none,
-  pub readonly evidence: store.Table<Text, Evidence> = store.Table(),
+  pub readonly evidence: store.Table<Text, Evidence, store.InMemory, EvidenceIndexes> =
+    store.Table(),
   pub readonly ballots: store.Table<Text, Ballot, store.InMemory, BallotIndexes> = store.Table(),
   // Every vote that was accepted, even if it no longer counts, by its ballot's id and its own.
   pub readonly votes: store.Table<(Text, Text), Vote> = store.Table(),
@@ -93,6 +103,15 @@ pub fn State.file_evidence(edit self, id: Str, report: Evidence) {
 
     _ = @ballots.update(ballot_id, ballot => ballot.reopen_if_stale(id, observed_at, is_unrest))
   }
+}
+
+fn State.last_unrest_id(self) -> Text? {
+  @evidence.all_by(it => it.unrest).reversed().limit(1).keys().first()
+}
+
+// Returns the report that keeps the level from being lowered now, if there is one.
+pub fn State.blocked_by(self, now: Moment) -> Text? {
+  if @policy.is_quiet(@last_unrest, now) { none } else { @last_unrest_id() }
 }
 
 pub fn State.pending_ids(self) -> List<Text> {
