@@ -1,3 +1,6 @@
+import ./motion { Outcome, Vote }
+import ./policy { Policy }
+
 const noon = Moment.from_seconds(1_800_014_400)
 
 const two_of_four = Policy {

@@ -5,8 +5,8 @@ import server/http { Created, Reply, Request, Response, SignedIn }
 import server/saved_state { Tx }
 import server/verbs { Verbs }
 import ./access { Scientist }
-import ./ballot { Vote }
 import ./ballot_view { BallotView, VoteView, view, view_vote }
+import ./motion { Vote }
 import ./paging { Paging }
 import ./policy { Level }
 import ./prose { Prose }
@@ -34,7 +34,7 @@ fn make_room_if_raise(state: State, edit tx: Tx, id: Str) {
   }
 
   ballot = state.ballots.get(id) else panic("the change has just saved this ballot")
-  if not ballot.is_downgrade() { tx.allow_when_full() }
+  if not ballot.proposal.is_downgrade() { tx.allow_when_full() }
 }
 
 data NewBallot is Json { level: Level, reason: Prose }

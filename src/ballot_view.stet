@@ -1,6 +1,7 @@
 // A ballot as clients see it.
 import json { Json }
-import ./ballot { Ballot, Proposal, Vote }
+import ./ballot { Ballot, Proposal }
+import ./motion { Vote }
 import ./policy { Level }
 import ./state { State }
 
@@ -39,7 +40,7 @@ pub BallotView is Json { writes_null = true }
 // A decided ballot takes nothing from the state or the clock, so it always looks the same.
 pub fn view(state: State, id: Str, ballot: Ballot, now: Moment) -> BallotView {
   Proposal { from, to, proposer, reason, proposed_at } = ballot.proposal
-  needs_quiet = ballot.is_pending() and ballot.is_downgrade()
+  needs_quiet = ballot.is_pending() and ballot.proposal.is_downgrade()
   BallotView {
     id,
     status: if ballot.decision is some(decision) { decision.outcome.name } else { "pending" },

@@ -1,6 +1,6 @@
 // Compares the state with the plain model, under any settings.
-import ./ballot { Vote }
 import ./model { Model, Move, Settings, Step, Summary, levels, members, names }
+import ./motion { Vote }
 import ./policy { Level, Policy }
 import ./state { Evidence, State }
 

@@ -4,7 +4,8 @@ part state_rules, state_specs
 import server/saved_state { Tx }
 import server/store
 import ./access
-import ./ballot { Ballot, Decision, Proposal, Vote }
+import ./ballot { Ballot, Proposal }
+import ./motion { Decision, Vote }
 import ./policy { Level, Policy }
 import ./prose { Prose }
 import ./refusal { Refusal }
@@ -198,7 +199,7 @@ pub fn State.withdraw(edit self, id: Str, scientist: Str, now: Moment) {
   claim identical(@votes, old @votes)
 
   var ballot = @ballots.get(id) else fail Refusal.not_found
-  ballot.withdraw(scientist, @policy, now)
+  ballot.withdraw(scientist == ballot.proposal.proposer, @policy, now)
   @ballots.put(id, ballot)
 }
 

@@ -1,6 +1,6 @@
 // These tests break each rule in `State.rules` on purpose. The routes never do, so nothing else
 // would notice if a rule were weakened or removed.
-import ./ballot { Outcome }
+import ./motion { Outcome }
 import ./policy { Quorum }
 
 const noon = Moment.from_seconds(1_800_014_400)
