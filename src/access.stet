@@ -14,6 +14,8 @@ pub const scientist_role = 2
 // The store's rules tell callers apart by these, and a change with no caller has the role 0.
 claim observer_role != scientist_role and observer_role != 0 and scientist_role != 0
 
+pub type Role = observer | scientist
+
 pub const operator_name = "(operator)"
 
 // Makes a change the operator's, as the one that adopts the settings has to be.
@@ -82,4 +84,10 @@ pub fn scientist_of(tx: Tx) -> Text {
 
   if tx.role != scientist_role { fail Refusal.not_a_scientist.to_error() }
   tx.user_id
+}
+
+pub fn role_of(tx: Tx) -> Role {
+  if tx.role == observer_role { return :observer }
+  if tx.role != scientist_role { panic("every token has one of the two roles") }
+  :scientist
 }

@@ -21,18 +21,29 @@ pub fn add_routes(edit router: http.Router<Text>) {
   router.read("GET /evidence/:id", show)
 }
 
-data EvidenceView is Json {
+data EvidenceView {
   id: Text,
   observer: Text,
   description: Text,
   unrest: Bool,
   observed_at: Moment,
   reported_at: Moment,
+  challenged_by: Text?,
 }
 
-fn view(id: Str, report: Evidence) -> EvidenceView {
+EvidenceView is Json { writes_null = true }
+
+fn view(state: State, id: Str, report: Evidence) -> EvidenceView {
   Evidence { observer, description, is_unrest, observed_at, reported_at } = report
-  EvidenceView { id, observer, description, unrest: is_unrest, observed_at, reported_at }
+  EvidenceView {
+    id,
+    observer,
+    description,
+    unrest: is_unrest,
+    observed_at,
+    reported_at,
+    challenged_by: state.challenged_by(id),
+  }
 }
 
 type ObservedAt = Moment where it >= start_of_year_0, "is before the year 0"
@@ -60,7 +71,7 @@ fn file(observer: Observer, request: Request, new: NewEvidence) -> Response {
     }
 
     state.file_evidence(id, report)
-    Created(view(id, report)).respond()
+    Created(view(state, id, report)).respond()
   })
 }
 
@@ -72,11 +83,12 @@ fn list(_: SignedIn<Text>, request: Request, paging: Paging) -> EvidencePage {
   database.read(request, state => {
     page = state.evidence.all()
       .reversed()
-      .page(paging.from, paging.limit, (id, report) => view(id, report))
+      .page(paging.from, paging.limit, (id, report) => view(state, id, report))
     EvidencePage { evidence: page.items, next: page.next }
   })
 }
 
 fn show(_: SignedIn<Text>, id: Str) -> EvidenceView {
-  view(id, error.found(database.state().evidence.get(id)))
+  state = database.state()
+  view(state, id, error.found(state.evidence.get(id)))
 }

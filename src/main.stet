@@ -10,6 +10,7 @@ import server/rules
 import server/saved_state
 import ./access
 import ./ballot_routes
+import ./challenge_routes
 import ./data_folder
 import ./evidence_routes
 import ./level_routes
@@ -27,6 +28,7 @@ fn add_routes(edit router: http.Router<Text>) {
   claim never uses State.file_evidence except [evidence_routes.file]
 
   ballot_routes.add_routes(edit router)
+  challenge_routes.add_routes(edit router)
   evidence_routes.add_routes(edit router)
   level_routes.add_routes(edit router)
   router.health("/healthz", () => true)

@@ -71,7 +71,36 @@ pub fn move_to(level: Str) -> Text {
   id
 }
 
-// Where a ballot stands, with its votes for and against, as in "pending in round 2, 1 to 0".
+// Has an observer file a report, and returns its id.
+pub fn filed(name: Str, observed_at: Moment, unrest: Bool) -> Text {
+  person(name).post("/evidence", evidence_body(observed_at, unrest)).text_at("id")
+}
+
+// Has Olga file a report of unrest, and returns its id.
+pub fn unrest(observed_at: Moment) -> Text { filed("olga", observed_at, unrest: true) }
+
+pub fn challenge_body(reports: [Text], reason: Str = "cloud") -> Text {
+  json.object().put("evidence", copy reports).put("reason", reason).finish()
+}
+
+pub fn challenge(name: Str, reports: [Text]) -> Reply {
+  person(name).post("/challenges", challenge_body(reports))
+}
+
+// Has Olga challenge her reports, and returns the challenge's id.
+pub fn open_challenge(reports: [Text]) -> Text { challenge("olga", reports).text_at("id") }
+
+pub fn shown_challenge(id: Str) -> Reply { person("olga").get("/challenges/{id}") }
+
+// What a report shows of its challenges: "standing", or "challenged by" and an id.
+pub fn standing(id: Str) -> Text {
+  reply = person("olga").get("/evidence/{id}")
+  if reply.json_at("challenged_by") == "null" { return "standing" }
+  "challenged by {reply.text_at("challenged_by")}"
+}
+
+// Where a ballot or a challenge stands, with its votes for and against, as in "pending in round 2,
+// 1 to 0".
 pub fn tally(ballot: Reply) -> Text {
   votes = "{ballot.int_at("in_favor")} to {ballot.int_at("against")}"
   "{ballot.text_at("status")} in round {ballot.int_at("round")}, {votes}"

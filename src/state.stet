@@ -1,10 +1,11 @@
 // The stored data, and the changes that can be made to it.
-part state_rules, state_specs
+part state_challenges, state_rules, state_specs
 
 import server/saved_state { Tx }
 import server/store
 import ./access
 import ./ballot { Ballot, Proposal }
+import ./challenge { Challenge, Objection }
 import ./motion { Decision, Vote }
 import ./policy { Level, Policy }
 import ./prose { Prose }
@@ -48,6 +49,13 @@ pub type State {
   pub readonly ballots: store.Table<Text, Ballot, store.InMemory, BallotIndexes> = store.Table(),
   // Every vote that was accepted, even if it no longer counts, by its ballot's id and its own.
   pub readonly votes: store.Table<(Text, Text), Vote> = store.Table(),
+  pub readonly challenges: store.Table<Text, Challenge, store.InMemory, ChallengeIndexes> =
+    store.Table(),
+  // One report may reopen thousands of challenges, and that change couldn't rewrite their reasons
+  // too.
+  pub readonly challenge_reasons: store.Table<Text, Prose> = store.Table(),
+  // For each report that has been challenged, the id of its latest challenge.
+  last_challenges: store.Table<Text, Text> = store.Table(),
 }
 
 pub State is store.Tables

@@ -335,3 +335,54 @@ test "a ballot starts as a scientist's own proposal" {
   expect broken_rule(State {}, "bo", role, state => state.ballots.insert("b", Ballot { proposal }))
     == broken
 }
+
+fn doubt(proposer: Str, role: access.Role, report: Str = "first") -> Objection {
+  Objection { evidence: [report], proposer, role, proposed_at: noon }
+}
+
+// As `half_way` to normal, and Olga has challenged her report "first" in challenge "c".
+fn challenged() -> State {
+  var state = half_way(:normal, unrest: noon - 1h)
+  state.open_challenge("c", doubt("olga", :observer), "cloud")
+  state
+}
+
+test "a challenge is opened by someone who may" {
+  (observer, scientist) = (access.observer_role, access.scientist_role)
+  (user, role, proposal, is_allowed) = each(
+    ("olga", observer, doubt("olga", :observer), true),
+    ("bo", scientist, doubt("bo", :scientist), true),
+    ("omar", observer, doubt("omar", :observer), false),
+    ("omar", observer, doubt("olga", :observer), false),
+    ("omar", observer, doubt("omar", :scientist), false),
+    ("bo", scientist, doubt("bo", :scientist, report: "missing"), false),
+    ("bo", scientist, Objection { ..doubt("bo", :scientist), proposed_at: noon - 1h }, false),
+  )
+
+  expect broken_rule(half_way(:normal), user, role, state => {
+    state.challenges.insert("c", Challenge { proposal })
+    state.last_challenges.put(proposal.evidence[0], "c")
+  }) == if is_allowed { "" } else { "a challenge is opened by someone who may" }
+}
+
+fn edit_challenge(edit state: State, change: fn(edit Challenge)) {
+  _ = state.challenges.update("c", change)
+}
+
+test "a challenge's proposal never changes" {
+  (before, rule) = (challenged(), "a challenge's proposal never changes")
+  expect as_bo(before, state => state.challenges.remove("c")) == rule
+  expect as_bo(before, state => state.challenge_reasons.put("c", "fog")) == rule
+  expect as_bo(before, state => {
+    edit_challenge(edit state, challenge => challenge.proposal.evidence = ["other"])
+  }) == rule
+}
+
+test "a report is in one pending challenge at most" {
+  (before, rule) = (challenged(), "a report is in one pending challenge at most")
+  takes_over = each(true, false)
+  expect as_bo(before, state => {
+    state.challenges.insert("d", Challenge { proposal: doubt("bo", :scientist) })
+    if takes_over { state.last_challenges.put("first", "d") }
+  }) == rule
+}

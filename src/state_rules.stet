@@ -4,7 +4,18 @@ part of state
 pub State is saved_state.Stored {
   fn rules(before: State, after: State, edit tx: Tx) {
     // A new field won't compile until it's listed here.
-    State { level, set_by, policy, last_unrest, evidence, ballots, votes } = after
+    State {
+      level,
+      set_by,
+      policy,
+      last_unrest,
+      evidence,
+      ballots,
+      votes,
+      challenges,
+      challenge_reasons,
+      last_challenges,
+    } = after
 
     // The policy and the level
 
@@ -153,6 +164,36 @@ pub State is saved_state.Stored {
 
     tx.guard_rule("a ballot is decided only on its grounds", has_grounds)
 
+    // Challenges
+
+    objections_are_fixed = challenges.all_changes(before.challenges, (_, was, now) => {
+      was is none or was?.proposal == now?.proposal
+    }) and challenge_reasons.all_old_rows(before.challenge_reasons, _ => false)
+
+    kept_objections = tx.keeps_rule("a challenge's proposal never changes", objections_are_fixed)
+    proved require kept_objections
+
+    objections_are_own = challenges.all_changes(before.challenges, (_, was, now) => {
+      was is not none or (now is some(challenge) and is_opened_rightly(before, tx, challenge))
+    })
+
+    kept_opened = tx.keeps_rule("a challenge is opened by someone who may", objections_are_own)
+    proved require kept_opened
+
+    // A new challenge becomes the last one of each of its reports, and stays so while it's pending.
+    is_exclusive = challenges.all_changes(before.challenges, (id, was, now) => {
+      was is not none
+        or (now is some(challenge)
+          and challenge.proposal.evidence.all(report_id => last_challenges.get(report_id) == id))
+    })
+      and last_challenges.all_old_rows(
+        before.last_challenges,
+        id => not before.is_pending_challenge(id),
+      )
+
+    kept_exclusive = tx.keeps_rule("a report is in one pending challenge at most", is_exclusive)
+    proved require kept_exclusive
+
     // The `guard_rule`s are proved too, for every state that the server can reach.
     if not tx.skips_proof {
       // The harm itself, which is about the reports and doesn't trust `last_unrest`.
@@ -213,6 +254,25 @@ fn is_proposed_rightly(before: State, tx: Tx, ballot: Ballot) -> Bool {
     and to != from
     and is_scientist(tx, proposer)
     and proposed_at == tx.now
+}
+
+fn is_opened_rightly(before: State, tx: Tx, challenge: Challenge) -> Bool {
+  Objection { evidence, proposer, role, proposed_at } = challenge.proposal
+  challenge.decision is none
+    and is_proposer(tx, challenge.proposal)
+    and proposed_at == tx.now
+    and evidence.all(id => {
+      before.evidence.get(id) is some(report)
+        and (role == :scientist or report.observer == proposer)
+    })
+}
+
+fn is_proposer(tx: Tx, objection: Objection) -> Bool {
+  objection.proposer == tx.user_id
+    and tx.role == match objection.role {
+      :observer => access.observer_role
+      :scientist => access.scientist_role
+    }
 }
 
 // An observer may have a scientist's name, so the role matters too.

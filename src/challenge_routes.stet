@@ -1,0 +1,64 @@
+// The routes for challenging reports, voting on that and reading challenges. None of them calls
+// `allow_when_full`, since a full store's reserve is for raising the level.
+import error
+import json { Json }
+import server/http { Created, Reply, Request, Response, SignedIn }
+import server/verbs { Verbs }
+import ./access
+import ./challenge { Objection, ReportIds }
+import ./challenge_view { ChallengeView, view }
+import ./paging { Paging }
+import ./prose { Prose }
+import ./state { database, State }
+
+pub fn add_routes(edit router: http.Router<Text>) {
+  router.write("POST /challenges", create)
+  router.read("GET /challenges", list)
+  router.read("GET /challenges/pending", list_pending)
+  router.read("GET /challenges/:id", show)
+}
+
+fn view_by_id(state: State, id: Str) -> ChallengeView {
+  view(state, id, error.found(state.challenges.get(id)))
+}
+
+data NewChallenge is Json { evidence: ReportIds, reason: Prose }
+
+fn create(caller: SignedIn<Text>, request: Request, new: NewChallenge) -> Response {
+  database.write(request, caller, (state, tx) => {
+    id = tx.new_id()
+    objection = Objection {
+      evidence: new.evidence,
+      proposer: tx.user_id,
+      role: access.role_of(tx),
+      proposed_at: tx.now,
+    }
+
+    state.open_challenge(id, objection, new.reason) catch refusal {
+      fail refusal.to_error(about: "report")
+    }
+
+    Created(view_by_id(state, id)).respond()
+  })
+}
+
+data ChallengePage { challenges: List<ChallengeView>, next: Text? }
+ChallengePage is Json { writes_null = true }
+
+fn list(_: SignedIn<Text>, request: Request, paging: Paging) -> ChallengePage {
+  database.read(request, state => {
+    newest_first = state.challenges.all().reversed()
+    page = newest_first.page(paging.from, paging.limit, (id, row) => view(state, id, row))
+    ChallengePage { challenges: page.items, next: page.next }
+  })
+}
+
+fn list_pending(_: SignedIn<Text>, request: Request, paging: Paging) -> ChallengePage {
+  database.read(request, state => {
+    newest_first = state.challenges.all_with_key(it => it.status, "pending").reversed()
+    page = newest_first.page(paging.from, paging.limit, (id, row) => view(state, id, row))
+    ChallengePage { challenges: page.items, next: page.next }
+  })
+}
+
+fn show(_: SignedIn<Text>, id: Str) -> ChallengeView { view_by_id(database.state(), id) }
