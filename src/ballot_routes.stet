@@ -5,12 +5,12 @@ import server/http { Created, Reply, Request, Response, SignedIn }
 import server/saved_state { Tx }
 import server/verbs { Verbs }
 import ./access { Scientist }
-import ./ballot_view { BallotView, VoteView, view, view_vote }
-import ./motion { Vote }
+import ./ballot_view { BallotView, view }
 import ./paging { Paging }
 import ./policy { Level }
 import ./prose { Prose }
 import ./state { database, State }
+import ./voting { NewVote, VotePage, page_of_votes }
 
 pub fn add_routes(edit router: http.Router<Text>) {
   router.write("POST /ballots", create)
@@ -54,21 +54,13 @@ fn create(scientist: Scientist, request: Request, new: NewBallot) -> Response {
   })
 }
 
-data NewVote is Json { round: Int, in_favor: Bool }
-
 fn vote(scientist: Scientist, request: Request, id: Str, new: NewVote) -> Response {
   claim before State.vote(_, ballot_id, _, cast) {
     ballot_id == id and cast.round == new.round and cast.is_in_favor == new.in_favor
   }
 
   database.write(request, scientist.caller, (state, tx) => {
-    cast = Vote {
-      scientist: access.scientist_of(tx),
-      round: new.round,
-      is_in_favor: new.in_favor,
-      cast_at: tx.now,
-    }
-
+    cast = new.cast_in(tx)
     state.vote(id, tx.new_id(), cast) catch refusal { fail refusal.to_error() }
     make_room_if_raise(state, edit tx, id)
     http.json_of(200, view_by_id(state, id, tx.now))
@@ -108,14 +100,9 @@ fn list_pending(_: SignedIn<Text>) -> PendingBallots {
 
 fn show(_: SignedIn<Text>, id: Str) -> BallotView { view_by_id(database.state(), id, Clock.now()) }
 
-data VotePage { votes: List<VoteView>, next: Text? }
-VotePage is Json { writes_null = true }
-
 fn list_votes(_: SignedIn<Text>, request: Request, id: Str, paging: Paging) -> VotePage {
   database.read(request, state => {
     if not state.ballots.has(id) { fail error.not_found() }
-    newest_first = state.votes.all().under(id).reversed()
-    page = newest_first.page(paging.from, paging.limit, (_, cast) => view_vote(cast))
-    VotePage { votes: page.items, next: page.next }
+    page_of_votes(state.votes, id, paging)
   })
 }

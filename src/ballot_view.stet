@@ -1,20 +1,9 @@
 // A ballot as clients see it.
 import json { Json }
 import ./ballot { Ballot, Proposal }
-import ./motion { Vote }
 import ./policy { Level }
 import ./state { State }
-
-pub data VoteView is Json { scientist: Text, round: Int, in_favor: Bool, cast_at: Moment }
-
-pub fn view_vote(vote: Vote) -> VoteView {
-  VoteView {
-    scientist: vote.scientist,
-    round: vote.round,
-    in_favor: vote.is_in_favor,
-    cast_at: vote.cast_at,
-  }
-}
+import ./voting { VoteView, view_vote }
 
 pub data BallotView {
   id: Text,

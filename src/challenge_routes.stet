@@ -4,18 +4,22 @@ import error
 import json { Json }
 import server/http { Created, Reply, Request, Response, SignedIn }
 import server/verbs { Verbs }
-import ./access
+import ./access { Scientist }
 import ./challenge { Objection, ReportIds }
 import ./challenge_view { ChallengeView, view }
 import ./paging { Paging }
 import ./prose { Prose }
 import ./state { database, State }
+import ./voting { NewVote, VotePage, page_of_votes }
 
 pub fn add_routes(edit router: http.Router<Text>) {
   router.write("POST /challenges", create)
+  router.write("POST /challenges/:id/votes", vote)
+  router.write("POST /challenges/:id/withdraw", withdraw)
   router.read("GET /challenges", list)
   router.read("GET /challenges/pending", list_pending)
   router.read("GET /challenges/:id", show)
+  router.read("GET /challenges/:id/votes", list_votes)
 }
 
 fn view_by_id(state: State, id: Str) -> ChallengeView {
@@ -42,6 +46,27 @@ fn create(caller: SignedIn<Text>, request: Request, new: NewChallenge) -> Respon
   })
 }
 
+fn vote(scientist: Scientist, request: Request, id: Str, new: NewVote) -> Response {
+  database.write(request, scientist.caller, (state, tx) => {
+    cast = new.cast_in(tx)
+    state.vote_on_challenge(id, tx.new_id(), cast) catch refusal {
+      fail refusal.to_error(about: "challenge")
+    }
+
+    http.json_of(200, view_by_id(state, id))
+  })
+}
+
+fn withdraw(caller: SignedIn<Text>, request: Request, id: Str) -> Response {
+  database.write(request, caller, (state, tx) => {
+    state.withdraw_challenge(id, tx.user_id, access.role_of(tx), tx.now) catch refusal {
+      fail refusal.to_error(about: "challenge")
+    }
+
+    http.json_of(200, view_by_id(state, id))
+  })
+}
+
 data ChallengePage { challenges: List<ChallengeView>, next: Text? }
 ChallengePage is Json { writes_null = true }
 
@@ -62,3 +87,10 @@ fn list_pending(_: SignedIn<Text>, request: Request, paging: Paging) -> Challeng
 }
 
 fn show(_: SignedIn<Text>, id: Str) -> ChallengeView { view_by_id(database.state(), id) }
+
+fn list_votes(_: SignedIn<Text>, request: Request, id: Str, paging: Paging) -> VotePage {
+  database.read(request, state => {
+    if not state.challenges.has(id) { fail error.not_found() }
+    page_of_votes(state.challenge_votes, id, paging)
+  })
+}

@@ -1,8 +1,10 @@
 import json
-import server/scenarios { anonymous }
+import time
+import server/scenarios { anonymous, start, wait }
 import ./observatory {
-  challenge, challenge_body, filed, now, open_challenge, person, refusal, shown_challenge, standing,
-  tally, unrest, with_server,
+  cast, cast_on_challenge, open_ballot, shown, tokens, withdraw_challenge, challenge,
+  challenge_body, filed, now, open_challenge, person, refusal, shown_challenge, standing, tally,
+  unrest, with_server,
 }
 
 with scenarios
@@ -71,5 +73,106 @@ test "an observer challenges only their own reports, and nobody one that's being
     expect refusal(challenge("olga", [a, b])) == "403 not_your_report"
     expect refusal(challenge("ann", [b, a])) == "409 already_challenged"
     expect standing(b) == "standing" and challenge("omar", [b]).status() == 201
+  })
+}
+
+test "evidence reopens a challenge if it's of unrest, or predates a vote" {
+  with_server(() => {
+    id = open_challenge([unrest(now())])
+    wait(5m)
+    _ = cast_on_challenge("ann", id)
+    wait(5m)
+    _ = filed("omar", now() - 2m, unrest: false)
+    expect tally(shown_challenge(id)) == "pending in round 1, 1 to 0"
+
+    wait(5m)
+    c = filed("omar", now() - 3m, unrest: true)
+    expect tally(shown_challenge(id)) == "pending in round 2, 0 to 0"
+    expect shown_challenge(id).text_at("reopened_by") == c
+    expect refusal(cast_on_challenge("bo", id, round: 1)) == "409 wrong_round"
+
+    wait(5m)
+    _ = cast_on_challenge("ann", id, round: 2)
+    wait(5m)
+    _ = filed("omar", now() - 7m, unrest: false)
+    expect tally(shown_challenge(id)) == "pending in round 3, 0 to 0"
+    expect person("olga").get("/challenges/{id}/votes").int_at("votes.size") == 2
+  })
+}
+
+test "a report reopens each challenge whose latest vote it predates, and none without votes" {
+  with_server(() => {
+    ids = List.filled_by(3, _ => open_challenge([unrest(now())]))
+    for id in ids[..2] { _ = cast_on_challenge("ann", id) }
+    wait(10m)
+    latest = cast_on_challenge("bo", ids[0], in_favor: false).text_at("votes.1.cast_at")
+    voted_at = time.parse(latest) else panic("a vote has a time")
+    _ = filed("omar", voted_at, unrest: false)
+    expect ids.map(id => shown_challenge(id).int_at("round")) == [1, 1, 1]
+    _ = filed("omar", voted_at - 1us, unrest: false)
+    expect ids.map(id => shown_challenge(id).int_at("round")) == [2, 1, 1]
+    _ = unrest(now() + 5m)
+    expect ids.map(id => shown_challenge(id).int_at("round")) == [2, 2, 1]
+  })
+}
+
+test "a report still blocks once its challenge is rejected, and can be challenged again" {
+  with_server(() => {
+    a = unrest(now())
+    first = open_challenge([a])
+    for _ in 0..2 {
+      expect tally(cast_on_challenge("ann", first)) == "pending in round 1, 1 to 0"
+    }
+
+    _ = cast_on_challenge("bo", first, in_favor: false)
+    expect tally(cast_on_challenge("cy", first, in_favor: false)) == "rejected in round 1, 1 to 2"
+    expect standing(a) == "standing"
+    expect person("ann").get("/policy").text_at("downgrades_blocked_by") == a
+
+    second = open_challenge([a])
+    pending = person("ann").get("/challenges/pending")
+    expect pending.int_at("challenges.size") == 1 and pending.text_at("challenges.0.id") == second
+    expect refusal(withdraw_challenge("ann", second)) == "403 not_the_proposer"
+    expect withdraw_challenge("olga", second).text_at("status") == "withdrawn"
+    expect refusal(cast_on_challenge("bo", second)) == "409 decided"
+    expect refusal(withdraw_challenge("olga", second)) == "409 decided"
+    expect standing(a) == "standing" and challenge("olga", [a]).status() == 201
+  })
+}
+
+test "a challenge is withdrawn in the role that it was opened in" {
+  (proposer, namesake) = each(("ann", "field"), ("field", "ann"))
+  with_server(() => {
+    start(["OBSERVER_TOKENS={tokens(["olga"])},ann:field-0123456789abcdef"])
+    id = challenge(proposer, [filed("field", now(), unrest: true)]).text_at("id")
+    expect refusal(cast_on_challenge("field", id)) == "403 not_a_scientist"
+    expect refusal(withdraw_challenge(namesake, id)) == "403 not_the_proposer"
+    expect withdraw_challenge(proposer, id).text_at("status") == "withdrawn"
+  })
+}
+
+test "a ballot's id isn't a challenge's, or the other way around" {
+  with_server(() => {
+    (ballot, id) = (open_ballot("watch"), open_challenge([unrest(now())]))
+    expect refusal(cast_on_challenge("ann", ballot)) == "404 not_found"
+    expect withdraw_challenge("ann", ballot).text_at("message") == "There is no such challenge."
+    expect person("ann").get("/challenges/{ballot}/votes").status() == 404
+    expect cast("ann", id).text_at("message") == "There is no such ballot."
+    expect shown(id).status() == 404
+  })
+}
+
+test "new settings apply to a pending challenge from its next vote, and never to a decided one" {
+  with_server(() => {
+    (decided, id) = (open_challenge([unrest(now())]), open_challenge([unrest(now())]))
+    for voted in [decided, id] { _ = cast_on_challenge("cy", voted) }
+    was = withdraw_challenge("olga", decided).body
+    _ = cast_on_challenge("ann", id, in_favor: false)
+
+    start(["SCIENTIST_TOKENS={tokens(["ann", "bo", "di"])}", "QUORUM=3"])
+    expect tally(shown_challenge(id)) == "pending in round 1, 0 to 1"
+    expect tally(cast_on_challenge("bo", id)) == "rejected in round 1, 1 to 1"
+    _ = unrest(now() - 1h)
+    expect shown_challenge(decided).body == was
   })
 }

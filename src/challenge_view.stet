@@ -1,9 +1,9 @@
 // A challenge as clients see it.
 import json { Json }
 import ./access { Role }
-import ./ballot_view { VoteView, view_vote }
 import ./challenge { Challenge, Objection }
 import ./state { State }
+import ./voting { VoteView, view_vote }
 
 pub data ChallengeView {
   id: Text,

@@ -31,6 +31,8 @@ pub fn Motion.in_favor(self) -> Int { @votes.count((_, vote) => vote.is_in_favor
 
 pub fn Motion.against(self) -> Int { @votes.count((_, vote) => not vote.is_in_favor) }
 
+pub fn Motion.last_vote_at(self) -> Moment? { @votes.map((_, vote) => vote.cast_at).max() }
+
 pub fn Motion.decide(edit self, outcome: Outcome, policy: Policy, now: Moment) {
   require @is_pending()
 

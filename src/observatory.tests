@@ -92,6 +92,17 @@ pub fn open_challenge(reports: [Text]) -> Text { challenge("olga", reports).text
 
 pub fn shown_challenge(id: Str) -> Reply { person("olga").get("/challenges/{id}") }
 
+pub fn cast_on_challenge(name: Str, id: Str, in_favor: Bool = true, round: Int = 1) -> Reply {
+  person(name).post(
+    "/challenges/{id}/votes",
+    json.object().put("round", round).put("in_favor", in_favor).finish(),
+  )
+}
+
+pub fn withdraw_challenge(name: Str, id: Str) -> Reply {
+  person(name).post("/challenges/{id}/withdraw", "")
+}
+
 // What a report shows of its challenges: "standing", or "challenged by" and an id.
 pub fn standing(id: Str) -> Text {
   reply = person("olga").get("/evidence/{id}")

@@ -54,6 +54,7 @@ pub type State {
   // One report may reopen thousands of challenges, and that change couldn't rewrite their reasons
   // too.
   pub readonly challenge_reasons: store.Table<Text, Prose> = store.Table(),
+  pub readonly challenge_votes: store.Table<(Text, Text), Vote> = store.Table(),  // Like `votes`.
   // For each report that has been challenged, the id of its latest challenge.
   last_challenges: store.Table<Text, Text> = store.Table(),
 }
@@ -67,8 +68,8 @@ pub const database = saved_state.Database<State>.new()
 // A new store has no scientists, and every policy that a start adopts has at least one.
 pub fn State.has_observatory(self) -> Bool { not @policy.scientists.is_empty() }
 
-// A pending ballot loses the vote of anyone who's no longer on duty. Otherwise a scientist whose
-// name was changed in the settings could count under both names.
+// A pending ballot or challenge loses the vote of anyone who's no longer on duty. Otherwise a
+// scientist whose name was changed in the settings could count under both names.
 pub fn State.adopt(edit self, policy: Policy) {
   claim @policy == policy
 
@@ -91,6 +92,8 @@ pub fn State.adopt(edit self, policy: Policy) {
 
     _ = @ballots.update(id, ballot => ballot.votes.retain((name, _) => policy.scientists.has(name)))
   }
+
+  @drop_lapsed_challenge_votes()
 }
 
 pub fn State.file_evidence(edit self, id: Str, report: Evidence) {
@@ -112,6 +115,8 @@ pub fn State.file_evidence(edit self, id: Str, report: Evidence) {
 
     _ = @ballots.update(ballot_id, ballot => ballot.reopen_if_stale(id, observed_at, is_unrest))
   }
+
+  @reopen_stale_challenges(id, observed_at, is_unrest)
 }
 
 fn State.last_unrest_id(self) -> Text? {

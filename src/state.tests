@@ -386,3 +386,11 @@ test "a report is in one pending challenge at most" {
     if takes_over { state.last_challenges.put("first", "d") }
   }) == rule
 }
+
+test "votes on a challenge stay on record" {
+  var before = challenged()
+  before.vote_on_challenge("c", "v1", yes("ann"))
+  rule = "votes on a challenge stay on record"
+  expect as_bo(before, state => state.challenge_votes.remove(("c", "v1"))) == rule
+  expect as_bo(before, state => state.challenge_votes.put(("c", "v1"), yes("bo"))) == rule
+}

@@ -1,11 +1,14 @@
 // The changes that challenge reports and dismiss them.
 part of state
 
-pub data ChallengeIndexes { status: store.Index<Text> }
+// Any number of challenges may be pending. `last_vote` has just the pending ones that have a vote,
+// so that filing a report visits only those that it reopens.
+pub data ChallengeIndexes { status: store.Index<Text>, last_vote: store.Index<Moment> }
 
 pub ChallengeIndexes is store.Indexes<Text, Challenge> {
   fn add_keys(edit self, _id: Text, challenge: Challenge) {
     @status.add(if challenge.is_pending() { "pending" } else { "decided" })
+    if challenge.is_pending() and challenge.last_vote_at() is some(at) { @last_vote.add(at) }
   }
 }
 
@@ -32,4 +35,39 @@ pub fn State.open_challenge(edit self, id: Str, objection: Objection, reason: Pr
   @challenges.insert(id, Challenge { proposal: objection })
   @challenge_reasons.insert(id, reason)
   for report_id in evidence { @last_challenges.put(report_id, id) }
+}
+
+pub fn State.vote_on_challenge(edit self, id: Str, vote_id: Str, vote: Vote) {
+  var challenge = @challenges.get(id) else fail Refusal.not_found
+  challenge.cast(vote, @policy, last_unrest: none)  // It doesn't wait for quiet.
+  @challenges.put(id, challenge)
+  @challenge_votes.insert((id, vote_id), vote)
+}
+
+pub fn State.withdraw_challenge(edit self, id: Str, name: Str, role: access.Role, now: Moment) {
+  var challenge = @challenges.get(id) else fail Refusal.not_found
+  is_by_proposer = name == challenge.proposal.proposer and role == challenge.proposal.role
+  challenge.withdraw(is_by_proposer, @policy, now)
+  @challenges.put(id, challenge)
+}
+
+fn State.reopen_stale_challenges(edit self, report_id: Str, observed_at: Moment, is_unrest: Bool) {
+  voted = @challenges.all_by(it => it.last_vote)
+  stale = if is_unrest { voted.keys() } else { voted.after(observed_at).keys() }
+  for id in stale {
+    _ = @challenges.update(
+      id,
+      challenge => challenge.reopen_if_stale(report_id, observed_at, is_unrest),
+    )
+  }
+}
+
+// This saves only the challenges that lose a vote, so that a full store can still start.
+fn State.drop_lapsed_challenge_votes(edit self) {
+  for id in @challenges.all_by(it => it.last_vote).keys() {
+    var challenge = @challenges.get(id) else panic("an index has only its table's rows")
+    if challenge.votes.all((name, _) => @policy.scientists.has(name)) { continue }
+    challenge.votes.retain((name, _) => @policy.scientists.has(name))
+    @challenges.put(id, challenge)
+  }
 }

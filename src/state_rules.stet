@@ -14,6 +14,7 @@ pub State is saved_state.Stored {
       votes,
       challenges,
       challenge_reasons,
+      challenge_votes,
       last_challenges,
     } = after
 
@@ -193,6 +194,10 @@ pub State is saved_state.Stored {
 
     kept_exclusive = tx.keeps_rule("a report is in one pending challenge at most", is_exclusive)
     proved require kept_exclusive
+
+    record_is_fixed = challenge_votes.all_old_rows(before.challenge_votes, _ => false)
+    kept_record = tx.keeps_rule("votes on a challenge stay on record", record_is_fixed)
+    proved require kept_record
 
     // The `guard_rule`s are proved too, for every state that the server can reach.
     if not tx.skips_proof {
