@@ -2,7 +2,7 @@ import json
 import time
 import server/scenarios { anonymous, start, wait }
 import ./observatory {
-  cast, cast_on_challenge, open_ballot, shown, tokens, withdraw_challenge, challenge,
+  cast, cast_on_challenge, dismiss, open_ballot, shown, tokens, withdraw_challenge, challenge,
   challenge_body, filed, now, open_challenge, person, refusal, shown_challenge, standing, tally,
   unrest, with_server,
 }
@@ -66,13 +66,20 @@ test "challenges are listed in pages, and apart from ballots" {
   })
 }
 
-test "an observer challenges only their own reports, and nobody one that's being challenged" {
+test "a challenge gets the first refusal that applies to any of its ids, and changes nothing" {
   with_server(() => {
-    (a, b) = (unrest(now()), filed("omar", now(), unrest: true))
-    _ = open_challenge([a])
-    expect refusal(challenge("olga", [a, b])) == "403 not_your_report"
-    expect refusal(challenge("ann", [b, a])) == "409 already_challenged"
-    expect standing(b) == "standing" and challenge("omar", [b]).status() == 201
+    (a, b, c) = (unrest(now()), unrest(now()), filed("omar", now(), unrest: true))
+    _ = dismiss([a])
+    pending = open_challenge([b])
+    expect challenge("olga", []).status() == 400 and challenge("olga", [b, b]).status() == 400
+    expect refusal(challenge("olga", [c, "nothing"])) == "404 not_found"
+    expect refusal(challenge("olga", [a, c])) == "403 not_your_report"
+    expect refusal(challenge("ann", [b, a])) == "409 already_dismissed"
+    expect refusal(challenge("ann", [c, b])) == "409 already_challenged"
+    expect standing(c) == "standing"
+      and person("ann").get("/challenges").int_at("challenges.size") == 2
+    expect refusal(cast_on_challenge("olga", pending)) == "403 not_a_scientist"
+    expect challenge("omar", [c]).status() == 201
   })
 }
 

@@ -29,12 +29,13 @@ data EvidenceView {
   observed_at: Moment,
   reported_at: Moment,
   challenged_by: Text?,
+  dismissed_by: Text?,
 }
 
 EvidenceView is Json { writes_null = true }
 
 fn view(state: State, id: Str, report: Evidence) -> EvidenceView {
-  Evidence { observer, description, is_unrest, observed_at, reported_at } = report
+  Evidence { observer, description, is_unrest, observed_at, reported_at, dismissed_by } = report
   EvidenceView {
     id,
     observer,
@@ -43,6 +44,7 @@ fn view(state: State, id: Str, report: Evidence) -> EvidenceView {
     observed_at,
     reported_at,
     challenged_by: state.challenged_by(id),
+    dismissed_by,
   }
 }
 

@@ -6,7 +6,7 @@ import server/scenarios { Reply, anonymous, set_disk_fault, start }
 import server/two_worlds
 import ./observatory {
   cast, evidence_body, move_to, now, open_ballot, person, propose, public_level, report, shown,
-  cast_on_challenge, withdraw_challenge, open_challenge, unrest, with_server,
+  cast_on_challenge, dismiss, withdraw_challenge, open_challenge, unrest, with_server,
 }
 
 with scenarios
@@ -102,6 +102,7 @@ fn set_up(name: Str) -> Customer {
   for voter in ["ann", "bo"] { _ = cast(voter, id, round: 2) }
   _ = ann.post("/ballots/{open_ballot("watch")}/withdraw", "")
   _ = open_ballot("warning")
+  _ = dismiss([unrest(now())])
   doubted = unrest(now() - 30h)
   _ = withdraw_challenge("olga", open_challenge([doubted]))
   _ = cast_on_challenge("ann", open_challenge([doubted]))

@@ -103,11 +103,21 @@ pub fn withdraw_challenge(name: Str, id: Str) -> Reply {
   person(name).post("/challenges/{id}/withdraw", "")
 }
 
-// What a report shows of its challenges: "standing", or "challenged by" and an id.
+// Has Olga challenge her reports and Ann and Bo carry that, and returns the challenge's id.
+pub fn dismiss(reports: [Text]) -> Text {
+  id = open_challenge(reports)
+  _ = cast_on_challenge("ann", id)
+  expect cast_on_challenge("bo", id).text_at("status") == "carried"
+  id
+}
+
+// What a report shows of its challenges: "standing", or "challenged by" or "dismissed by" and an
+// id.
 pub fn standing(id: Str) -> Text {
   reply = person("olga").get("/evidence/{id}")
-  if reply.json_at("challenged_by") == "null" { return "standing" }
-  "challenged by {reply.text_at("challenged_by")}"
+  marks = ["challenged", "dismissed"].filter(mark => reply.json_at("{mark}_by") != "null")
+  if marks.is_empty() { return "standing" }
+  marks.map(mark => "{mark} by {reply.text_at("{mark}_by")}").join(" and ")
 }
 
 // Where a ballot or a challenge stands, with its votes for and against, as in "pending in round 2,

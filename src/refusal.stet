@@ -9,6 +9,7 @@ pub table Refusal    | status: u16 {
   not_found          | 404
   same_level         | 409
   already_proposed   | 409
+  already_dismissed  | 409
   already_challenged | 409
   decided            | 409
   wrong_round        | 409
@@ -22,6 +23,7 @@ table message(refusal: Refusal, about: Literal) -> error.Sentence {
   :not_found          | _ => "There is no such {about}."
   :same_level         | _ => "The alert is already at that level."
   :already_proposed   | _ => "A ballot for that level is pending. Vote on that one."
+  :already_dismissed  | _ => "One of the reports has been dismissed."
   :already_challenged | _ => "One of the reports is in a pending challenge."
   :decided            | _ => "The {about} has been decided."
   :wrong_round        | _ => "The {about} is in another round. Read it and its evidence, and vote again."

@@ -17,14 +17,17 @@ pub data Evidence {
   is_unrest: Bool,
   observed_at: Moment,
   reported_at: Moment,
+  dismissed_by: Text? = none,  // The challenge that dismissed it. Nothing else here ever changes.
 }
 
-pub data EvidenceIndexes { unrest: store.Index<(Moment, Text)> }
+pub data EvidenceIndexes { standing_unrest: store.Index<(Moment, Text)> }
 
 // Unrest is in the order that it happened, and in a tie, the order that it was filed.
 pub EvidenceIndexes is store.Indexes<Text, Evidence> {
   fn add_keys(edit self, id: Text, report: Evidence) {
-    if report.is_unrest { @unrest.add((report.observed_at, id)) }
+    if report.is_unrest and report.dismissed_by is none {
+      @standing_unrest.add((report.observed_at, id))
+    }
   }
 }
 
@@ -42,7 +45,7 @@ pub type State {
   pub readonly set_by: Text? = none,  // The ballot that carried last.
   // A copy of the settings, so that the rules can read them. Each start replaces it.
   pub readonly policy: Policy = Policy { quorum: 1, quiet_period: 0s, scientists: Set() },
-  // When the latest unrest in `evidence` happened.
+  // When the latest unrest in `evidence` that still stands happened.
   pub readonly last_unrest: Moment? = none,
   pub readonly evidence: store.Table<Text, Evidence, store.InMemory, EvidenceIndexes> =
     store.Table(),
@@ -120,7 +123,7 @@ pub fn State.file_evidence(edit self, id: Str, report: Evidence) {
 }
 
 fn State.last_unrest_id(self) -> Text? {
-  @evidence.all_by(it => it.unrest).reversed().limit(1).keys().first()
+  @evidence.all_by(it => it.standing_unrest).reversed().limit(1).keys().first()
 }
 
 // Returns the report that keeps the level from being lowered now, if there is one.

@@ -394,3 +394,57 @@ test "votes on a challenge stay on record" {
   expect as_bo(before, state => state.challenge_votes.remove(("c", "v1"))) == rule
   expect as_bo(before, state => state.challenge_votes.put(("c", "v1"), yes("bo"))) == rule
 }
+
+fn mark_dismissed(edit state: State, report_id: Str, challenge_id: Text?) {
+  _ = state.evidence.update(report_id, report => report.dismissed_by = challenge_id)
+}
+
+// Carries challenge "c" with these further votes, whatever they add up to.
+fn force_dismissal(edit state: State, votes: [Vote]) {
+  edit_challenge(edit state, challenge => {
+    for vote in votes { challenge.votes[vote.scientist] = vote }
+    challenge.decision = Decision { outcome: :carried, at: noon, quorum: 2 }
+  })
+
+  for vote in votes { state.challenge_votes.insert(("c", vote.scientist), vote) }
+  state.dismiss(["first"], "c")
+}
+
+// As `challenged`, and the challenge has one of the two votes that it needs.
+fn half_dismissed() -> State {
+  var state = challenged()
+  state.vote_on_challenge("c", "v1", yes("ann"))
+  state
+}
+
+test "a report is dismissed only by a quorum" {
+  (before, rule) = (half_dismissed(), "a report is dismissed only by a quorum")
+  against = Vote { ..yes("bo"), is_in_favor: false }
+  expect as_bo(before, state => force_dismissal(edit state, [yes("bo")])) == ""
+  expect as_bo(before, state => force_dismissal(edit state, [against])) == rule
+  expect as_olga(before, state => force_dismissal(edit state, [yes("olga")])) == rule
+  expect as_bo(before, state => mark_dismissed(edit state, "first", each("c", "b"))) == rule
+  expect as_olga(State {}, state => {
+    state.evidence.insert("e", Evidence { ..seen(noon, true), dismissed_by: "c" })
+  }) == rule
+}
+
+test "a quorum dismisses only the reports that it voted on" {
+  var before = half_dismissed()
+  before.evidence.insert("other", seen(noon - 2h, true))
+  expect as_bo(before, state => {
+    force_dismissal(edit state, [yes("bo")])
+    mark_dismissed(edit state, "other", "c")
+  }) == "a report is dismissed only by a quorum"
+}
+
+test "a dismissal is final, and changes nothing else in a report" {
+  var before = half_dismissed()
+  expect as_bo(before, state => {
+    force_dismissal(edit state, [yes("bo")])
+    _ = state.evidence.update("first", report => report.description = "a cloud")
+  }) == "evidence stays on record"
+
+  force_dismissal(edit before, [yes("bo")])
+  expect as_bo(before, state => mark_dismissed(edit state, "first", none)) == "a dismissal is final"
+}

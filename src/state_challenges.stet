@@ -30,6 +30,10 @@ pub fn State.open_challenge(edit self, id: Str, objection: Objection, reason: Pr
     fail Refusal.not_your_report
   }
 
+  if evidence.any(each => @evidence.get(each)?.dismissed_by is not none) {
+    fail Refusal.already_dismissed
+  }
+
   if evidence.any(each => @challenged_by(each) is not none) { fail Refusal.already_challenged }
 
   @challenges.insert(id, Challenge { proposal: objection })
@@ -42,6 +46,17 @@ pub fn State.vote_on_challenge(edit self, id: Str, vote_id: Str, vote: Vote) {
   challenge.cast(vote, @policy, last_unrest: none)  // It doesn't wait for quiet.
   @challenges.put(id, challenge)
   @challenge_votes.insert((id, vote_id), vote)
+  if challenge.has_carried() { @dismiss(challenge.proposal.evidence, id) }
+}
+
+fn State.dismiss(edit self, reports: [Text], challenge_id: Str) {
+  for id in reports {
+    _ = @evidence.update(id, report => report.dismissed_by = challenge_id)
+  }
+
+  @last_unrest = @last_unrest_id().map(id => {
+    @evidence.get(id)?.observed_at else panic("an index has only its table's rows")
+  })
 }
 
 pub fn State.withdraw_challenge(edit self, id: Str, name: Str, role: access.Role, now: Moment) {

@@ -36,7 +36,12 @@ pub State is saved_state.Stored {
 
     // Evidence
 
-    evidence_is_fixed = evidence.all_old_rows(before.evidence, _ => false)
+    evidence_is_fixed = evidence.all_changes(before.evidence, (_, was, now) => {
+      was is not some(filed)
+        or (now is some(report)
+          and Evidence { ..report, dismissed_by: filed.dismissed_by } == filed)
+    })
+
     kept_evidence = tx.keeps_rule("evidence stays on record", evidence_is_fixed)
     proved require kept_evidence
 
@@ -199,12 +204,25 @@ pub State is saved_state.Stored {
     kept_record = tx.keeps_rule("votes on a challenge stay on record", record_is_fixed)
     proved require kept_record
 
+    // Dismissals
+
+    dismissals_are_final =
+      evidence.all_old_rows(before.evidence, report => report.dismissed_by is none)
+    tx.guard_rule("a dismissal is final", dismissals_are_final)
+
+    dismissals_have_quorum = evidence.all_changes(before.evidence, (id, _, now) => {
+      now?.dismissed_by is not some(challenge_id)
+        or was_dismissed_by_quorum(before, after, id, challenge_id)
+    })
+
+    tx.guard_rule("a report is dismissed only by a quorum", dismissals_have_quorum)
+
     // The `guard_rule`s are proved too, for every state that the server can reach.
     if not tx.skips_proof {
       // The harm itself, which is about the reports and doesn't trust `last_unrest`.
       proved require if before.is_valid() and Int(level) < Int(before.level) {
         every id: Text {
-          if evidence.row(id) is some(report) and report.is_unrest {
+          if evidence.row(id) is some(report) and is_standing_unrest(report) {
             report.observed_at.micros() + before.policy.quiet_period.micros() <= tx.now.micros()
           }
         }
@@ -215,6 +233,8 @@ pub State is saved_state.Stored {
       proved require if before.is_valid() { has_quorum }
       proved require if before.is_valid() { was_quiet }
       proved require if before.is_valid() { has_grounds }
+      proved require if before.is_valid() { dismissals_are_final }
+      proved require if before.is_valid() { dismissals_have_quorum }
       proved require if before.accounts_for_level() { after.accounts_for_level() }
       proved require if before.accounts_for_unrest() { after.accounts_for_unrest() }
     }
@@ -229,6 +249,17 @@ fn was_carried_by_quorum(before: State, after: State) -> Bool {
   was.decision is none
     and now.decision?.outcome == :carried
     and was.proposal.to == after.level
+    and now.votes.count((_, vote) => vote.is_in_favor) >= before.policy.quorum
+    and now.votes.all((name, _) => before.policy.scientists.has(name))
+}
+
+// Whether this change carries the challenge, and the challenge names this very report.
+fn was_dismissed_by_quorum(before: State, after: State, report_id: Str, id: Str) -> Bool {
+  was = before.challenges.get(id) else return false
+  now = after.challenges.get(id) else return false
+  was.decision is none
+    and now.decision?.outcome == :carried
+    and was.proposal.evidence.has(report_id)
     and now.votes.count((_, vote) => vote.is_in_favor) >= before.policy.quorum
     and now.votes.all((name, _) => before.policy.scientists.has(name))
 }

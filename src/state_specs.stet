@@ -4,9 +4,13 @@ part of state
 
 spec fn State.is_valid(self) -> Bool { @knows_last_unrest() and @has_current_ballots() }
 
+spec fn is_standing_unrest(report: Evidence) -> Bool {
+  report.is_unrest and report.dismissed_by is none
+}
+
 spec fn State.knows_last_unrest(self) -> Bool {
   every id: Text {
-    if @evidence.row(id) is some(report) and report.is_unrest {
+    if @evidence.row(id) is some(report) and is_standing_unrest(report) {
       @last_unrest is some(last) and report.observed_at <= last
     }
   }
@@ -52,11 +56,11 @@ spec fn State.accounts_for_level(self) -> Bool {
     and ballot.votes.count((_, vote) => vote.is_in_favor) >= decision.quorum
 }
 
-// A downgrade is never blocked by unrest that nobody reported.
+// A downgrade is never blocked by unrest that nobody reported, or that was dismissed.
 spec fn State.accounts_for_unrest(self) -> Bool {
   last = @last_unrest else return true
   any id: Text {
-    @evidence.row(id) is some(report) and report.is_unrest and report.observed_at == last
+    @evidence.row(id) is some(report) and is_standing_unrest(report) and report.observed_at == last
   }
 }
 
