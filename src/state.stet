@@ -1,12 +1,12 @@
 // The stored data, and the changes that can be made to it.
-part state_challenges, state_rules, state_specs
+part state_challenges, state_rules, state_specs, state_voting_rules
 
 import server/saved_state { Tx }
 import server/store
 import ./access
 import ./ballot { Ballot, Proposal }
 import ./challenge { Challenge, Objection }
-import ./motion { Decision, Vote }
+import ./motion { Decision, Motion, Proposed, Vote }
 import ./policy { Level, Policy }
 import ./prose { Prose }
 import ./refusal { Refusal }

@@ -390,7 +390,7 @@ test "a report is in one pending challenge at most" {
 test "votes on a challenge stay on record" {
   var before = challenged()
   before.vote_on_challenge("c", "v1", yes("ann"))
-  rule = "votes on a challenge stay on record"
+  rule = "votes stay on record"
   expect as_bo(before, state => state.challenge_votes.remove(("c", "v1"))) == rule
   expect as_bo(before, state => state.challenge_votes.put(("c", "v1"), yes("bo"))) == rule
 }
@@ -447,4 +447,81 @@ test "a dismissal is final, and changes nothing else in a report" {
 
   force_dismissal(edit before, [yes("bo")])
   expect as_bo(before, state => mark_dismissed(edit state, "first", none)) == "a dismissal is final"
+}
+
+// These reports are filed without reopening anything. Ballot "b" is out of the way.
+test "evidence leaves no stale vote on a challenge" {
+  (report, broken) = each(
+    (seen(noon, false), ""),
+    (seen(noon - 1us, false), "new evidence leaves no pending vote that it predates"),
+    (seen(noon + 5m, true), "no vote from before a report of unrest dismisses anything"),
+  )
+
+  var before = half_dismissed()
+  before.withdraw("b", "ann", noon)
+  expect as_olga(before, state => state.file_evidence("e", report)) == ""
+  expect as_olga(before, state => state.evidence.insert("e", report)) == broken
+}
+
+test "a change that files unrest can't carry a challenge too" {
+  var before = half_dismissed()
+  before.withdraw("b", "ann", noon)
+  expect as_olga(before, state => {
+    state.evidence.insert("e", seen(noon, true))
+    force_dismissal(edit state, [yes("bo")])
+  }) == "no vote from before a report of unrest dismisses anything"
+}
+
+test "only evidence that outdates a vote reopens a challenge" {
+  expect as_olga(half_dismissed(), state => {
+    state.evidence.insert("e", seen(noon, false))
+    edit_challenge(edit state, challenge => challenge.reopen_if_stale("e", noon, is_unrest: true))
+  }) == "only evidence that outdates a vote starts a new round"
+}
+
+test "a vote on a challenge is held to the rules for one on a ballot" {
+  (counted, recorded, broken) = each<(Vote, Vote?, Str)>(
+    (yes("bo"), some(yes("bo")), ""),
+    (yes("cy"), some(yes("bo")), "a vote is cast by the scientist that it counts for"),
+    (yes("bo"), some(yes("cy")), "a recorded vote is the duty scientist's own"),
+    (yes("bo"), some(Vote { ..yes("bo"), cast_at: noon - 1us }), "a vote is dated by the clock"),
+    (yes("bo"), none, "a vote that counts is on record"),
+    (
+      yes("bo"),
+      some(Vote { ..yes("bo"), round: 2 }),
+      "a vote is recorded as it counts, in the current round",
+    ),
+  )
+
+  expect as_bo(half_dismissed(), state => {
+    edit_challenge(edit state, challenge => challenge.votes[counted.scientist] = counted)
+    if recorded is some(vote) { state.challenge_votes.insert(("c", "v2"), vote) }
+  }) == broken
+}
+
+test "nobody's vote on a challenge is dropped within a round" {
+  expect as_bo(half_dismissed(), state => {
+    edit_challenge(edit state, challenge => challenge.votes.clear())
+  }) == "nobody's vote is dropped within a round"
+}
+
+test "a decided challenge never changes" {
+  var before = challenged()
+  before.withdraw_challenge("c", "olga", :observer, noon)
+  expect as_olga(before, state => {
+    edit_challenge(edit state, challenge => challenge.decision = none)
+  }) == "a decided challenge never changes"
+}
+
+test "a challenge is decided only on its grounds" {
+  (before, rule) = (half_dismissed(), "a challenge is decided only on its grounds")
+  (outcome, role) = (each(Outcome.all), each(access.observer_role, access.scientist_role))
+  expect broken_rule(before, "olga", role, state => {
+    edit_challenge(edit state, challenge => challenge.decide(outcome, before.policy, noon))
+  }) == if outcome == :withdrawn and role == access.observer_role { "" } else { rule }
+
+  expect as_bo(before, state => {
+    force_dismissal(edit state, [yes("bo")])
+    mark_dismissed(edit state, "first", none)
+  }) == rule
 }

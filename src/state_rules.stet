@@ -66,7 +66,8 @@ pub State is saved_state.Stored {
     votes_are_fresh = evidence.all_new_values(
       before.evidence,
       report => report.observed_at,
-      observed_at => not has_pending_vote_since(after, observed_at),
+      observed_at => not has_pending_vote_since(after, observed_at)
+        and not has_challenge_vote_since(after, observed_at),
     )
 
     kept_fresh =
@@ -84,6 +85,17 @@ pub State is saved_state.Stored {
     kept_heeded =
       tx.keeps_rule("no vote from before a report of unrest lowers the level", unrest_is_heeded)
     proved require kept_heeded
+
+    unrest_voids_doubt = evidence.all_new_values(
+      before.evidence,
+      report => report.is_unrest,
+      is_unrest => not is_unrest
+        or not (has_challenge_vote(after) or decides_a_challenge(before, after)),
+    )
+
+    kept_voided =
+      tx.keeps_rule("no vote from before a report of unrest dismisses anything", unrest_voids_doubt)
+    proved require kept_voided
 
     // Ballots
 
@@ -106,63 +118,17 @@ pub State is saved_state.Stored {
     proved require kept_new
 
     rounds_are_due = ballots.all_changes(before.ballots, (_, was, now) => {
-      has_right_round(before, after, was, now)
+      has_right_round(before, after, was, now, was is some(ballot) and would_lower(ballot))
     })
+      and challenges.all_changes(before.challenges, (_, was, now) => {
+        has_right_round(before, after, was, now, yields_to_unrest: true)
+      })
 
     kept_rounds =
       tx.keeps_rule("only evidence that outdates a vote starts a new round", rounds_are_due)
     proved require kept_rounds
 
-    // Votes
-
-    kept_votes = tx.keeps_rule("votes stay on record", votes.all_old_rows(before.votes, _ => false))
-    proved require kept_votes
-
-    own_votes = ballots.all_changes(before.ballots, (_, was, now) => {
-      has_only_own_votes(was, now, tx.user_id)
-    })
-
-    kept_own_votes = tx.keeps_rule("a vote is cast by the scientist that it counts for", own_votes)
-    proved require kept_own_votes
-
-    own_records = votes.all_new_values(
-      before.votes,
-      vote => vote.scientist,
-      name => is_scientist(tx, name) and before.policy.scientists.has(name),
-    )
-
-    kept_records = tx.keeps_rule("a recorded vote is the duty scientist's own", own_records)
-    proved require kept_records
-
-    // A vote that's dated earlier would escape the evidence that should reopen its ballot.
-    votes_are_dated = votes.all_new_values(before.votes, vote => vote.cast_at, at => at == tx.now)
-    kept_vote_dates = tx.keeps_rule("a vote is dated by the clock", votes_are_dated)
-    proved require kept_vote_dates
-
-    // These two go together: a ballot that gains a vote has a new record, which is of that vote.
-    counted_are_recorded = ballots.all_changes(before.ballots, (id, was, now) => {
-      votes.count_under(id) > before.votes.count_under(id) or gains_no_vote(was, now)
-    })
-
-    kept_counted = tx.keeps_rule("a vote that counts is on record", counted_are_recorded)
-    proved require kept_counted
-
-    recorded_are_counted = votes.all_changes(before.votes, ((id, _), _, now) => {
-      now is some(vote) and is_counted(before, after, id, vote)
-    })
-
-    kept_recorded =
-      tx.keeps_rule("a vote is recorded as it counts, in the current round", recorded_are_counted)
-    proved require kept_recorded
-
-    votes_stand = ballots.all_changes(before.ballots, (_, was, now) => {
-      keeps_votes(was, now, tx.user_id, policy)
-    })
-
-    kept_standing = tx.keeps_rule("nobody's vote is dropped within a round", votes_stand)
-    proved require kept_standing
-
-    // Decisions
+    voting_rules(before.ballots, ballots, before.votes, votes, before.policy, policy, edit tx)
 
     has_grounds = ballots.all_changes(before.ballots, (id, _, now) => {
       now is not some(ballot) or is_decided_rightly(before, after, tx, id, ballot)
@@ -200,11 +166,10 @@ pub State is saved_state.Stored {
     kept_exclusive = tx.keeps_rule("a report is in one pending challenge at most", is_exclusive)
     proved require kept_exclusive
 
-    record_is_fixed = challenge_votes.all_old_rows(before.challenge_votes, _ => false)
-    kept_record = tx.keeps_rule("votes on a challenge stay on record", record_is_fixed)
-    proved require kept_record
-
-    // Dismissals
+    challenges_are_final =
+      challenges.all_old_rows(before.challenges, challenge => challenge.decision is none)
+    kept_decided = tx.keeps_rule("a decided challenge never changes", challenges_are_final)
+    proved require kept_decided
 
     dismissals_are_final =
       evidence.all_old_rows(before.evidence, report => report.dismissed_by is none)
@@ -216,6 +181,22 @@ pub State is saved_state.Stored {
     })
 
     tx.guard_rule("a report is dismissed only by a quorum", dismissals_have_quorum)
+
+    challenges_have_grounds = challenges.all_changes(before.challenges, (id, _, now) => {
+      now is not some(challenge) or is_settled_rightly(before, after, tx, id, challenge)
+    })
+
+    tx.guard_rule("a challenge is decided only on its grounds", challenges_have_grounds)
+
+    voting_rules(
+      before.challenges,
+      challenges,
+      before.challenge_votes,
+      challenge_votes,
+      before.policy,
+      policy,
+      edit tx,
+    )
 
     // The `guard_rule`s are proved too, for every state that the server can reach.
     if not tx.skips_proof {
@@ -235,13 +216,14 @@ pub State is saved_state.Stored {
       proved require if before.is_valid() { has_grounds }
       proved require if before.is_valid() { dismissals_are_final }
       proved require if before.is_valid() { dismissals_have_quorum }
+      proved require if before.is_valid() { challenges_have_grounds }
       proved require if before.accounts_for_level() { after.accounts_for_level() }
       proved require if before.accounts_for_unrest() { after.accounts_for_unrest() }
     }
   }
 }
 
-// The rules do their own counting, so that a slip in ballot.stet isn't repeated here.
+// The rules do their own counting, so that a slip in motion.stet isn't repeated here.
 fn was_carried_by_quorum(before: State, after: State) -> Bool {
   id = after.set_by else return false
   was = before.ballots.get(id) else return false
@@ -283,6 +265,24 @@ fn is_decided_rightly(before: State, after: State, tx: Tx, id: Str, ballot: Ball
   }
 }
 
+// The same for a challenge. One that carries has dismissed every report that it names.
+fn is_settled_rightly(before: State, after: State, tx: Tx, id: Str, challenge: Challenge) -> Bool {
+  decision = challenge.decision else return true
+  Policy { quorum, scientists, .. } = before.policy
+  decision.at == tx.now and decision.quorum == quorum and match decision.outcome {
+    :carried => challenge.votes.count((_, vote) => vote.is_in_favor) >= quorum
+      and challenge.votes.get(tx.user_id) is some(vote)
+      and vote.is_in_favor
+      and vote.cast_at == tx.now
+      and challenge.proposal.evidence.all(
+        report_id => after.evidence.get(report_id)?.dismissed_by == id
+      )
+    :rejected => scientists.size - challenge.votes.count((_, vote) => not vote.is_in_favor) < quorum
+    :superseded => false
+    :withdrawn => is_proposer(tx, challenge.proposal)
+  }
+}
+
 fn is_proposed_rightly(before: State, tx: Tx, ballot: Ballot) -> Bool {
   Proposal { from, to, proposer, proposed_at, .. } = ballot.proposal
   ballot.decision is none
@@ -316,51 +316,26 @@ fn is_scientist(tx: Tx, name: Str) -> Bool {
   name == tx.user_id and tx.role == access.scientist_role
 }
 
-// Whether each vote on a ballot was there before, or is this user's own.
-fn has_only_own_votes(was: Ballot?, now: Ballot?, user: Str) -> Bool {
-  ballot = now else return true
-  ballot.votes.all(
-    (name, vote) => name == user or (was is some(earlier) and earlier.votes.get(name) == vote)
-  )
-}
-
-// Whether a ballot has no vote that it didn't have before.
-fn gains_no_vote(was: Ballot?, now: Ballot?) -> Bool {
-  ballot = now else return true
-  ballot.votes.all((name, vote) => was is some(earlier) and earlier.votes.get(name) == vote)
-}
-
-fn is_counted(before: State, after: State, id: Str, vote: Vote) -> Bool {
-  was = before.ballots.get(id) else return false
-  now = after.ballots.get(id) else return false
-  was.decision is none and vote.round == now.round and now.votes.get(vote.scientist) == vote
-}
-
-// Within a round, a vote stands until its scientist votes again or goes off duty.
-fn keeps_votes(was: Ballot?, now: Ballot?, user: Str, policy: Policy) -> Bool {
-  earlier = was else return true
-  ballot = now else return false
-  ballot.round != earlier.round or earlier.votes.all((name, vote) => {
-    ballot.votes.get(name) == vote
-      or (name == user and ballot.votes.has(name))
-      or not policy.scientists.has(name)
-  })
-}
-
 // A new round begins with no votes, and names a new report. That either predates one of the last
-// round's votes, or is of unrest and came after a vote on a downgrade.
-fn has_right_round(before: State, after: State, was: Ballot?, now: Ballot?) -> Bool {
-  ballot = now else return true
-  earlier = was else return ballot.round == 1 and ballot.reopened_by is none
-  if ballot.round == earlier.round { return ballot.reopened_by == earlier.reopened_by }
+// round's votes, or is of unrest and came after a vote on a downgrade or a challenge.
+fn has_right_round<P: Proposed + Copy + Owned>(
+  before: State,
+  after: State,
+  was: Motion<P>?,
+  now: Motion<P>?,
+  yields_to_unrest: Bool,
+) -> Bool {
+  motion = now else return true
+  earlier = was else return motion.round == 1 and motion.reopened_by is none
+  if motion.round == earlier.round { return motion.reopened_by == earlier.reopened_by }
 
-  id = ballot.reopened_by else return false
+  id = motion.reopened_by else return false
   report = after.evidence.get(id) else return false
-  ballot.round == earlier.round + 1
-    and ballot.votes.is_empty()
+  motion.round == earlier.round + 1
+    and motion.votes.is_empty()
     and not before.evidence.has(id)
     and (earlier.votes.any((_, vote) => report.observed_at < vote.cast_at)
-      or (report.is_unrest and would_lower(earlier) and not earlier.votes.is_empty()))
+      or (report.is_unrest and yields_to_unrest and not earlier.votes.is_empty()))
 }
 
 fn has_pending_vote_since(state: State, time: Moment) -> Bool {
@@ -371,6 +346,18 @@ fn has_pending_vote_since(state: State, time: Moment) -> Bool {
 fn has_vote_on_lowering(state: State) -> Bool {
   pending = state.ballots.all_with_key(it => it.status, "pending").values()
   pending.any(ballot => would_lower(ballot) and not ballot.votes.is_empty())
+}
+
+fn has_challenge_vote_since(state: State, time: Moment) -> Bool {
+  not state.challenges.all_by(it => it.last_vote).after(time).keys().is_empty()
+}
+
+fn has_challenge_vote(state: State) -> Bool {
+  not state.challenges.all_by(it => it.last_vote).keys().is_empty()
+}
+
+fn decides_a_challenge(before: State, after: State) -> Bool {
+  not after.challenges.all_changes(before.challenges, (_, _, now) => now?.decision is none)
 }
 
 fn would_lower(ballot: Ballot) -> Bool { Int(ballot.proposal.to) < Int(ballot.proposal.from) }
