@@ -1,9 +1,11 @@
 // What a challenge does once it carries.
 import json
+import runtime
 import server/scenarios { Reply, start, wait }
 import ./observatory {
   cast, cast_on_challenge, challenge, dismiss, filed, move_to, now, open_ballot, open_challenge,
   person, public_level, shown, shown_challenge, standing, tally, tokens, unrest, with_server,
+  withdraw_challenge,
 }
 
 with scenarios
@@ -125,5 +127,19 @@ test "a dismissal erases nothing, and leaves ballots and other challenges as the
     expect policy().text_at("last_unrest") == "{ten - 2h}"
     expect tally(shown(downgrade)) == "pending in round 1, 2 to 0" and public_level() == "watch"
     expect block(shown(downgrade)) == "null until null"
+  })
+}
+
+// This shortage leaves no reserve even for a raise, so test/many_reports.py tries a real one too.
+test "a full store doesn't take a change to a challenge for a removal" {
+  size = each(1, 200)
+  with_level("watch", ten => {
+    ids = List.filled_by(size + 2, _ => unrest(ten))
+    (id, unvoted) = (open_challenge(ids[2..]), open_challenge([ids[1]]))
+    _ = cast_on_challenge("ann", id)
+    runtime.simulate_memory_shortage(true)
+    expect challenge("ann", [ids[0]]).status() == 507
+    for in_favor in [false, true] { expect cast_on_challenge("bo", id, in_favor).status() == 507 }
+    for pending in [id, unvoted] { expect withdraw_challenge("olga", pending).status() == 507 }
   })
 }

@@ -20,14 +20,14 @@ pub data Evidence {
   dismissed_by: Text? = none,  // The challenge that dismissed it. Nothing else here ever changes.
 }
 
-pub data EvidenceIndexes { standing_unrest: store.Index<(Moment, Text)> }
+pub data EvidenceIndexes { unrest: store.Index<(Text, Moment, Text)> }
 
-// Unrest is in the order that it happened, and in a tie, the order that it was filed.
+// Unrest is in the order that it happened, and in a tie, the order that it was filed. A dismissed
+// report keeps a key, or a full store would take a dismissal for a removal, and let it through.
 pub EvidenceIndexes is store.Indexes<Text, Evidence> {
   fn add_keys(edit self, id: Text, report: Evidence) {
-    if report.is_unrest and report.dismissed_by is none {
-      @standing_unrest.add((report.observed_at, id))
-    }
+    status: Text = if report.dismissed_by is none { "standing" } else { "dismissed" }
+    if report.is_unrest { @unrest.add((status, report.observed_at, id)) }
   }
 }
 
@@ -58,6 +58,8 @@ pub type State {
   // too.
   pub readonly challenge_reasons: store.Table<Text, Prose> = store.Table(),
   pub readonly challenge_votes: store.Table<(Text, Text), Vote> = store.Table(),  // Like `votes`.
+  // A change that adds no row may use a full store's reserve, so a withdrawal adds one here.
+  challenge_withdrawals: store.Table<Text, Moment> = store.Table(),
   // For each report that has been challenged, the id of its latest challenge.
   last_challenges: store.Table<Text, Text> = store.Table(),
 }
@@ -123,7 +125,7 @@ pub fn State.file_evidence(edit self, id: Str, report: Evidence) {
 }
 
 fn State.last_unrest_id(self) -> Text? {
-  @evidence.all_by(it => it.standing_unrest).reversed().limit(1).keys().first()
+  @evidence.all_by(it => it.unrest).under("standing").reversed().limit(1).keys().first()
 }
 
 // Returns the report that keeps the level from being lowered now, if there is one.

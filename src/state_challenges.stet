@@ -1,15 +1,26 @@
 // The changes that challenge reports and dismiss them.
 part of state
 
-// Any number of challenges may be pending. `last_vote` has just the pending ones that have a vote,
-// so that filing a report visits only those that it reopens.
-pub data ChallengeIndexes { status: store.Index<Text>, last_vote: store.Index<Moment> }
+// Any number of challenges may be pending, so `last_vote` lets a report visit only those that it
+// reopens. A decided one keeps a key there, for the same reason as a dismissed report does.
+pub data ChallengeIndexes { status: store.Index<Text>, last_vote: store.Index<(Text, Moment)> }
 
 pub ChallengeIndexes is store.Indexes<Text, Challenge> {
   fn add_keys(edit self, _id: Text, challenge: Challenge) {
-    @status.add(if challenge.is_pending() { "pending" } else { "decided" })
-    if challenge.is_pending() and challenge.last_vote_at() is some(at) { @last_vote.add(at) }
+    status: Text = if challenge.is_pending() { "pending" } else { "decided" }
+    @status.add(status)
+    if challenge.last_vote_at() is some(at) { @last_vote.add((status, at)) }
   }
+}
+
+// The pending challenges that have a vote.
+fn State.voted_challenges(self) -> List<Text> {
+  @challenges.all_by(it => it.last_vote).under("pending").keys()
+}
+
+// Those that have a vote that was cast after this time.
+fn State.challenges_voted_after(self, time: Moment) -> List<Text> {
+  @challenges.all_by(it => it.last_vote).under("pending").after(("pending", time)).keys()
 }
 
 // Returns the pending challenge that a report is in, if there is one.
@@ -64,11 +75,11 @@ pub fn State.withdraw_challenge(edit self, id: Str, name: Str, role: access.Role
   is_by_proposer = name == challenge.proposal.proposer and role == challenge.proposal.role
   challenge.withdraw(is_by_proposer, @policy, now)
   @challenges.put(id, challenge)
+  @challenge_withdrawals.put(id, now)
 }
 
 fn State.reopen_stale_challenges(edit self, report_id: Str, observed_at: Moment, is_unrest: Bool) {
-  voted = @challenges.all_by(it => it.last_vote)
-  stale = if is_unrest { voted.keys() } else { voted.after(observed_at).keys() }
+  stale = if is_unrest { @voted_challenges() } else { @challenges_voted_after(observed_at) }
   for id in stale {
     _ = @challenges.update(
       id,
@@ -79,7 +90,7 @@ fn State.reopen_stale_challenges(edit self, report_id: Str, observed_at: Moment,
 
 // This saves only the challenges that lose a vote, so that a full store can still start.
 fn State.drop_lapsed_challenge_votes(edit self) {
-  for id in @challenges.all_by(it => it.last_vote).keys() {
+  for id in @voted_challenges() {
     var challenge = @challenges.get(id) else panic("an index has only its table's rows")
     if challenge.votes.all((name, _) => @policy.scientists.has(name)) { continue }
     challenge.votes.retain((name, _) => @policy.scientists.has(name))

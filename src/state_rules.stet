@@ -15,6 +15,7 @@ pub State is saved_state.Stored {
       challenges,
       challenge_reasons,
       challenge_votes,
+      challenge_withdrawals: _,
       last_challenges,
     } = after
 
@@ -67,7 +68,7 @@ pub State is saved_state.Stored {
       before.evidence,
       report => report.observed_at,
       observed_at => not has_pending_vote_since(after, observed_at)
-        and not has_challenge_vote_since(after, observed_at),
+        and after.challenges_voted_after(observed_at).is_empty(),
     )
 
     kept_fresh =
@@ -90,7 +91,7 @@ pub State is saved_state.Stored {
       before.evidence,
       report => report.is_unrest,
       is_unrest => not is_unrest
-        or not (has_challenge_vote(after) or decides_a_challenge(before, after)),
+        or (after.voted_challenges().is_empty() and not decides_a_challenge(before, after)),
     )
 
     kept_voided =
@@ -346,14 +347,6 @@ fn has_pending_vote_since(state: State, time: Moment) -> Bool {
 fn has_vote_on_lowering(state: State) -> Bool {
   pending = state.ballots.all_with_key(it => it.status, "pending").values()
   pending.any(ballot => would_lower(ballot) and not ballot.votes.is_empty())
-}
-
-fn has_challenge_vote_since(state: State, time: Moment) -> Bool {
-  not state.challenges.all_by(it => it.last_vote).after(time).keys().is_empty()
-}
-
-fn has_challenge_vote(state: State) -> Bool {
-  not state.challenges.all_by(it => it.last_vote).keys().is_empty()
 }
 
 fn decides_a_challenge(before: State, after: State) -> Bool {

@@ -1,8 +1,12 @@
 #!/usr/bin/env python3
-"""Runs the built server on a data folder that was saved before there was a FIRST_START.
+"""Runs the built server on data folders that earlier versions saved.
 
-In data/at_warning.tar.gz, Ann and Bo raised the level to warning. Ann then voted for normal, and
-unrest was filed after her vote, which didn't reopen a ballot in that version.
+data/at_warning.tar.gz is from before there was a FIRST_START. Ann and Bo raised the level to
+warning. Ann then voted for normal, and unrest was filed after her vote, which didn't reopen a ballot
+in that version.
+
+data/three_reports.tar.gz is from before there were challenges. Olga filed A, B and C, unrest at
+09:30, 10:00 and 09:45 on 2027-01-05, and a ballot for normal is pending.
 """
 import http.client
 import json
@@ -11,7 +15,7 @@ import subprocess
 import tarfile
 from pathlib import Path
 
-SAVED = Path(__file__).parent / "data" / "at_warning.tar.gz"
+SAVED = Path(__file__).parent / "data"
 SETTINGS = {
     "OBSERVER_TOKENS": "olga:olga-example-token",
     "SCIENTIST_TOKENS": "ann:ann-example-token,bo:bo-example-token,cy:cy-example-token",
@@ -20,9 +24,9 @@ SETTINGS = {
 }
 
 
-def call(path, body=None):
+def call(path, body=None, name="olga"):
     connection = http.client.HTTPConnection("127.0.0.1", int(os.environ["PORT"]), timeout=60)
-    headers = {"authorization": "Bearer olga-example-token", "content-type": "application/json"}
+    headers = {"authorization": f"Bearer {name}-example-token", "content-type": "application/json"}
     connection.request("POST" if body else "GET", path, body and json.dumps(body), headers)
     answer = json.load(connection.getresponse())
     connection.close()
@@ -34,8 +38,8 @@ def downgrade():
     return ballot["round"], ballot["in_favor"], ballot["reopened_by"]
 
 
-def unpack(folder):
-    with tarfile.open(SAVED) as archive:
+def unpack(folder, saved="at_warning.tar.gz"):
+    with tarfile.open(SAVED / saved) as archive:
         archive.extractall(folder)
     return os.environ | SETTINGS | {"DATA": folder}
 
@@ -55,6 +59,32 @@ def check_opens(environment):
         server.kill()
         server.wait()
 
+
+def block():
+    [ballot] = call("/ballots/pending")["ballots"]
+    return ballot["blocked_by"], ballot["blocked_until"]
+
+
+def check_dismisses(environment):
+    server = subprocess.Popen([os.environ["PROGRAM"]], env=environment, stdout=subprocess.PIPE)
+    try:
+        assert server.stdout.readline(), "the server didn't start"
+        c, b, a = call("/evidence")["evidence"]
+        assert all(report["challenged_by"] is report["dismissed_by"] is None for report in [a, b, c])
+        assert block() == (b["id"], "2126-12-12T10:00:00.000Z")
+
+        challenge = call("/challenges", {"evidence": [b["id"]], "reason": "A cloud"})["id"]
+        for name in ["ann", "bo"]:
+            call(f"/challenges/{challenge}/votes", {"round": 1, "in_favor": True}, name)
+        assert call("/evidence")["evidence"] == [c, b | {"dismissed_by": challenge}, a]
+        assert block() == (c["id"], "2126-12-12T09:45:00.000Z")
+    finally:
+        server.kill()
+        server.wait()
+
+
+# The saved reports have to be in the quiet period whenever this runs.
+check_dismisses(unpack("reports", "three_reports.tar.gz") | {"QUIET_PERIOD": "100y"})
 
 check_opens(unpack("plain"))
 check_opens(unpack("data_there") | {"DATA_THERE": "1"})
