@@ -1,14 +1,17 @@
 // Compares the whole server with the plain model, so that sign-in, the settings and the JSON are
 // held to it too.
+import json
 import server/scenarios { Reply, start, wait }
-import ./model { Model, Move, Settings, Step, Summary, levels, members, names }
+import ./model { Caller, Model, Move, Settings, Step, Summary, levels, members, names }
 import ./observatory {
-  cast, now, person, propose, public_level, report, shown, tokens, with_server,
+  cast, cast_on_challenge, challenge, shown_challenge, withdraw_challenge, now, person, propose,
+  public_level, report, shown, tokens, with_server,
 }
 
 fn start_with(settings: Settings) {
   start([
     "SCIENTIST_TOKENS={tokens(members(settings.on_duty).map(who => names[who][..]))}",
+    "OBSERVER_TOKENS={tokens(["olga"])},{names[0]}:field-0123456789abcdef",
     "QUORUM={settings.quorum}",
     "QUIET_PERIOD={settings.quiet_minutes}m",
   ])
@@ -20,38 +23,63 @@ fn is_accepted(reply: Reply) -> Bool {
   reply.status() < 400
 }
 
-// Sends a step to the server, and returns whether it was accepted. `ids` has each ballot's id.
-fn send(edit ids: List<Text>, plain: Model, step: Step) -> Bool {
+fn token_of(caller: Caller) -> Text {
+  if caller == :namesake { "field" } else { caller.name() }
+}
+
+// The server's id for each of the model's rows.
+data Ids { reports: List<Text> = [], ballots: List<Text> = [], challenges: List<Text> = [] }
+
+fn keep_id(edit ids: List<Text>, reply: Reply) -> Bool {
+  if is_accepted(reply) { ids.push(reply.text_at("id")) }
+  is_accepted(reply)
+}
+
+// Sends a step to the server, and returns whether it was accepted.
+fn send(edit ids: Ids, plain: Model, step: Step) -> Bool {
   match step {
     :pass(minutes) => wait(1m * minutes)
     :restart(settings) => start_with(settings)
-    :report(lead, is_unrest) => return is_accepted(report(now() + 1m * lead, is_unrest))
-    :propose(who, rank) => {
-      reply = propose(names[who], levels[rank])
-      if not is_accepted(reply) { return false }
-      ids.push(reply.text_at("id"))
-    }
+    :report(lead, is_unrest) =>
+      return keep_id(edit ids.reports, report(now() + 1m * lead, is_unrest))
+    :propose(who, rank) => return keep_id(edit ids.ballots, propose(names[who], levels[rank]))
     :vote(who, rank, is_in_favor, slip) => {
       at = plain.latest(rank) else return false
-      return is_accepted(cast(names[who], ids[at], is_in_favor, plain.ballots[at].round + slip))
+      return is_accepted(
+        cast(names[who], ids.ballots[at], is_in_favor, plain.ballots[at].poll.round + slip)
+      )
     }
     :withdraw(who, rank) => {
       at = plain.latest(rank) else return false
-      return is_accepted(person(names[who]).post("/ballots/{ids[at]}/withdraw", ""))
+      return is_accepted(person(names[who]).post("/ballots/{ids.ballots[at]}/withdraw", ""))
+    }
+    :challenge(caller, picked) => {
+      reports = plain.picked_reports(picked).map(at => ids.reports[at])
+      if reports.is_empty() { return false }
+      return keep_id(edit ids.challenges, challenge(token_of(caller), reports))
+    }
+    :vote_on_challenge(who, back, is_in_favor, slip) => {
+      at = plain.picked_challenge(back) else return false
+      round = plain.challenges[at].poll.round + slip
+      return is_accepted(cast_on_challenge(names[who], ids.challenges[at], is_in_favor, round))
+    }
+    :withdraw_challenge(caller, back) => {
+      at = plain.picked_challenge(back) else return false
+      return is_accepted(withdraw_challenge(token_of(caller), ids.challenges[at]))
     }
   }
 
   true
 }
 
-fn summary(ballot: Reply) -> Summary {
+fn summary(list: Str, ballot: Reply) -> Summary {
   voters = List.filled_by(ballot.int_at("votes.size"), at => {
     (ballot.text_at("votes.{at}.scientist"), ballot.json_at("votes.{at}.in_favor") == "true")
   })
 
   expect ballot.int_at("in_favor") == voters.count(voter => voter.1)
   expect ballot.int_at("against") == voters.count(voter => not voter.1)
-  record = person("olga").get("/ballots/{ballot.text_at("id")}/votes?limit=200")
+  record = person("olga").get("{list}/{ballot.text_at("id")}/votes?limit=200")
   Summary {
     status: ballot.text_at("status"),
     round: ballot.int_at("round"),
@@ -60,13 +88,32 @@ fn summary(ballot: Reply) -> Summary {
   }
 }
 
+fn json_id(ids: [Text], at: Int?) -> Text { json.encode(at.map(index => ids[index])) }
+
+fn compare_challenges(ids: Ids, plain: Model) {
+  for at, each in plain.challenges {
+    expect summary("/challenges", shown_challenge(ids.challenges[at])) == each.poll.summary()
+  }
+
+  reports = person("olga").get("/evidence")
+  for at in 0..plain.reports.size {
+    for (field, status) in [("challenged_by", "pending"), ("dismissed_by", "carried")] {
+      expect reports.json_at("evidence.{plain.reports.size - 1 - at}.{field}")
+        == json_id(ids.challenges, plain.challenge_to(at, status))
+    }
+  }
+
+  expect person("olga").get("/policy").json_at("downgrades_blocked_by")
+    == json_id(ids.reports, plain.blocked_by())
+}
+
 type Moves = List<Move> where it.size <= 20
 
 test "the server agrees with a plain model" (settings: Settings, moves: Moves) with scenarios {
   set_time_limit(5m)
   with_server(() => {
     start_with(settings)
-    var plain = Model { settings }, ids = List<Text>()
+    var plain = Model { settings }, ids = Ids {}
     for move in moves {
       for step in move.steps() {
         was_accepted = send(edit ids, plain, step)
@@ -75,12 +122,16 @@ test "the server agrees with a plain model" (settings: Settings, moves: Moves) w
 
       expect public_level() == levels[plain.rank]
       for at, ballot in plain.ballots {
-        real = shown(ids[at])
+        real = shown(ids.ballots[at])
         is_blocked =
-          ballot.status == "pending" and ballot.rank < plain.rank and not plain.is_quiet()
-        expect summary(real) == ballot.summary()
+          ballot.poll.status == "pending" and ballot.rank < plain.rank and not plain.is_quiet()
+        expect summary("/ballots", real) == ballot.poll.summary()
         expect (real.json_at("blocked_until") != "null") == is_blocked
+        expect real.json_at("blocked_by")
+          == json_id(ids.reports, if is_blocked { plain.blocked_by() } else { none })
       }
+
+      compare_challenges(ids, plain)
     }
   })
 }

@@ -1,6 +1,8 @@
 // Compares the state with the plain model, under any settings.
-import ./model { Model, Move, Settings, Step, Summary, levels, members, names }
-import ./motion { Vote }
+import ./access { Role }
+import ./challenge { Objection, ReportIds }
+import ./model { Caller, Model, Move, Settings, Step, Summary, levels, members, names }
+import ./motion { Motion, Proposed, Vote }
 import ./policy { Level, Policy }
 import ./state { Evidence, State }
 
@@ -12,6 +14,13 @@ fn policy_of(settings: Settings) -> Policy {
   }
 }
 
+// Reports' ids sort in the order that they were filed, as the server's do.
+fn report_id(at: Int) -> Text { at.zero_pad(6) }
+
+fn role_of(caller: Caller) -> Role {
+  if caller is :scientist(_) { :scientist } else { :observer }
+}
+
 // Takes a step on the real state, and returns whether it was accepted. The model says what time it
 // is and which ballot is meant, and stands in for sign-in where the state leaves that to it.
 fn apply(edit state: State, plain: Model, step: Step) -> Bool {
@@ -19,7 +28,7 @@ fn apply(edit state: State, plain: Model, step: Step) -> Bool {
   match step {
     :pass(_) => {}
     :restart(settings) => state.adopt(policy_of(settings))
-    :report(lead, is_unrest) => state.file_evidence("{state.evidence.size()}", Evidence {
+    :report(lead, is_unrest) => state.file_evidence(report_id(plain.reports.size), Evidence {
       observer: "olga",
       description: "ash",
       is_unrest,
@@ -36,7 +45,7 @@ fn apply(edit state: State, plain: Model, step: Step) -> Bool {
       at = plain.latest(rank) else return false
       vote = Vote {
         scientist: names[who],
-        round: plain.ballots[at].round + slip,
+        round: plain.ballots[at].poll.round + slip,
         is_in_favor,
         cast_at: now,
       }
@@ -48,18 +57,44 @@ fn apply(edit state: State, plain: Model, step: Step) -> Bool {
       if not plain.settings.has(who) { return false }
       state.withdraw("{at}", names[who], now) catch _ { return false }
     }
+    :challenge(caller, picked) => {
+      if not plain.has_token(caller) { return false }
+      evidence =
+        ReportIds.of(plain.picked_reports(picked).map(at => report_id(at))) else return false
+      objection = Objection {
+        evidence,
+        proposer: caller.name(),
+        role: role_of(caller),
+        proposed_at: now,
+      }
+
+      state.open_challenge("{plain.challenges.size}", objection, "cloud") catch _ { return false }
+    }
+    :vote_on_challenge(who, back, is_in_favor, slip) => {
+      at = plain.picked_challenge(back) else return false
+      round = plain.challenges[at].poll.round + slip
+      vote = Vote { scientist: names[who], round, is_in_favor, cast_at: now }
+      state.vote_on_challenge("{at}", "{state.challenge_votes.size()}", vote) catch _ {
+        return false
+      }
+    }
+    :withdraw_challenge(caller, back) => {
+      at = plain.picked_challenge(back) else return false
+      if not plain.has_token(caller) { return false }
+      state.withdraw_challenge("{at}", caller.name(), role_of(caller), now) catch _ { return false }
+    }
   }
 
   true
 }
 
-fn summary(state: State, id: Str) -> Summary? {
-  ballot = try state.ballots.get(id)
+fn summary<P: Proposed + Copy + Owned>(row: Motion<P>?, votes_on_record: Int) -> Summary? {
+  motion = try row
   Summary {
-    status: ballot.decision?.outcome.name else "pending",
-    round: ballot.round,
-    voters: ballot.votes.map((name, vote) => (name, vote.is_in_favor)).sorted(),
-    votes_on_record: state.votes.count_under(id),
+    status: motion.decision?.outcome.name else "pending",
+    round: motion.round,
+    voters: motion.votes.map((name, vote) => (name, vote.is_in_favor)).sorted(),
+    votes_on_record,
   }
 }
 
@@ -70,8 +105,31 @@ fn compare(settings: Settings, moves: [Move]) {
     was_accepted = apply(edit state, plain, step)
     expect was_accepted == plain.apply(step)
     expect state.level.name == levels[plain.rank] and state.ballots.size() == plain.ballots.size
-    for at, ballot in plain.ballots { expect summary(state, "{at}") == ballot.summary() }
+    for at, ballot in plain.ballots {
+      expect summary(state.ballots.get("{at}"), state.votes.count_under("{at}"))
+        == ballot.poll.summary()
+    }
+
+    compare_challenges(state, plain)
   }
+}
+
+fn compare_challenges(state: State, plain: Model) {
+  for at, challenge in plain.challenges {
+    expect summary(state.challenges.get("{at}"), state.challenge_votes.count_under("{at}"))
+      == challenge.poll.summary()
+  }
+
+  for at in 0..plain.reports.size {
+    expect state.challenged_by(report_id(at)) == plain.challenge_to(at, "pending").map(id => "{id}")
+    expect state.evidence.get(report_id(at))?.dismissed_by
+      == plain.challenge_to(at, "carried").map(id => "{id}")
+  }
+
+  expect state.last_unrest
+    == plain.last_standing_unrest().map(at => Moment.epoch() + 1m * plain.reports[at].minute)
+  expect state.blocked_by(Moment.epoch() + 1m * plain.minute)
+    == plain.blocked_by().map(at => report_id(at))
 }
 
 test "the level and every ballot agree with a plain model" (settings: Settings, moves: List<Move>) {
