@@ -6,7 +6,8 @@ import server/scenarios { Reply, anonymous, set_disk_fault, start }
 import server/two_worlds
 import ./observatory {
   cast, evidence_body, move_to, now, open_ballot, person, propose, public_level, report, shown,
-  cast_on_challenge, dismiss, withdraw_challenge, open_challenge, unrest, with_server,
+  cast_on_challenge, challenge, shown_challenge, standing, tally, dismiss, withdraw_challenge,
+  open_challenge, unrest, with_server,
 }
 
 with scenarios
@@ -56,6 +57,46 @@ test "when unrest races a downgrade's last vote, whichever is first wins outrigh
   })
 }
 
+test "when two people challenge one report at once, there's one challenge" {
+  with_server(() => {
+    a = unrest(now())
+    statuses =
+      simulate(only: [], () => tasks.map(["olga", "ann"], name => challenge(name, [a]).status()))
+    expect statuses.sorted() == [201, 409]
+  })
+}
+
+test "when unrest or a withdrawal races a challenge's last vote, whichever is first wins outright" {
+  is_withdrawal = each(true, false)
+  with_server(() => {
+    a = unrest(now())
+    id = open_challenge([a])
+    _ = cast_on_challenge("ann", id)
+    observed_at = now() + 1m
+    (voted, other) = simulate(
+      only: [],
+      () => tasks.all(
+        () => cast_on_challenge("bo", id),
+        () => if is_withdrawal {
+          withdraw_challenge("olga", id)
+        } else {
+          report(observed_at, true)
+        },
+      ),
+    )
+
+    seen = (voted.status(), other.status(), tally(shown_challenge(id)), standing(a))
+    if is_withdrawal {
+      expect seen == (200, 409, "carried in round 1, 2 to 0", "dismissed by {id}")
+        or seen == (409, 200, "withdrawn in round 1, 1 to 0", "standing")
+    } else {
+      expect seen == (200, 201, "carried in round 1, 2 to 0", "dismissed by {id}")
+        or seen == (409, 201, "pending in round 2, 0 to 0", "challenged by {id}")
+      expect person("ann").get("/policy").text_at("downgrades_blocked_by") == other.text_at("id")
+    }
+  })
+}
+
 fn retryable(name: Str, path: Str, body: Str) -> Reply {
   person(name).with_header("idempotency-key", "key").post(path, body)
 }
@@ -91,8 +132,30 @@ test "whatever fails, late unrest is saved together with its effects, or not at 
   })
 }
 
+test "whatever fails, a challenge dismisses all of its reports or none" {
+  with_server(() => {
+    reports = [unrest(now()), unrest(now() - 1h)]
+    id = open_challenge(reports)
+    _ = cast_on_challenge("ann", id)
+    (path, body) = ("/challenges/{id}/votes", `{"round":1,"in_favor":true}`)
+    reply = simulate(() => retryable("bo", path, body))
+
+    has_carried = shown_challenge(id).text_at("status") == "carried"
+    if reply.end is :status(200) { expect has_carried }
+    for each_id in reports {
+      expect standing(each_id)
+        == if has_carried { "dismissed by {id}" } else { "challenged by {id}" }
+    }
+
+    expect (person("ann").get("/policy").json_at("last_unrest") == "null") == has_carried
+    expect retryable("bo", path, body).status() == 200
+    expect person("olga").get(path).int_at("votes.size") == 2
+  })
+}
+
 // Everyone shares one observatory's records, so each "customer" is the same people. This passes
-// through a raise, a reopening, a downgrade and a withdrawal, for the searches below to vary.
+// through a raise, a reopening, a downgrade, a withdrawal and some challenges, for the searches
+// below to vary.
 fn set_up(name: Str) -> Customer {
   (ann, olga) = (person("ann"), person("olga"))
   _ = move_to("advisory")
@@ -144,7 +207,7 @@ test "without a token, nobody can tell that there's evidence or a pending ballot
   two_worlds.run(with_server, worlds => {
     _ = move_to("watch")
     _ = worlds.secretly(owner: person("ann"), outsiders: [anonymous(), person("stranger")], () => {
-      _ = report(now() - 1h, unrest: true)
+      _ = cast_on_challenge("bo", open_challenge([unrest(now() - 1h)]))
       cast("ann", open_ballot("normal"))
     })
   })
