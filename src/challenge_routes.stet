@@ -29,6 +29,10 @@ fn view_by_id(state: State, id: Str) -> ChallengeView {
 data NewChallenge is Json { evidence: ReportIds, reason: Prose }
 
 fn create(caller: SignedIn<Text>, request: Request, new: NewChallenge) -> Response {
+  claim before State.open_challenge(_, _, objection, reason) {
+    objection.evidence == new.evidence and reason == new.reason
+  }
+
   database.write(request, caller, (state, tx) => {
     id = tx.new_id()
     objection = Objection {
@@ -47,6 +51,10 @@ fn create(caller: SignedIn<Text>, request: Request, new: NewChallenge) -> Respon
 }
 
 fn vote(scientist: Scientist, request: Request, id: Str, new: NewVote) -> Response {
+  claim before State.vote_on_challenge(_, challenge_id, _, cast) {
+    challenge_id == id and cast.round == new.round and cast.is_in_favor == new.in_favor
+  }
+
   database.write(request, scientist.caller, (state, tx) => {
     cast = new.cast_in(tx)
     state.vote_on_challenge(id, tx.new_id(), cast) catch refusal {
@@ -58,6 +66,8 @@ fn vote(scientist: Scientist, request: Request, id: Str, new: NewVote) -> Respon
 }
 
 fn withdraw(caller: SignedIn<Text>, request: Request, id: Str) -> Response {
+  claim before State.withdraw_challenge(_, challenge_id, _, _, _) { challenge_id == id }
+
   database.write(request, caller, (state, tx) => {
     state.withdraw_challenge(id, tx.user_id, access.role_of(tx), tx.now) catch refusal {
       fail refusal.to_error(about: "challenge")

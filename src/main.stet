@@ -26,6 +26,9 @@ fn add_routes(edit router: http.Router<Text>) {
   claim never uses State.withdraw except [ballot_routes.withdraw]
   claim never uses State.propose except [ballot_routes.create]
   claim never uses State.file_evidence except [evidence_routes.file]
+  claim never uses State.open_challenge except [challenge_routes.create]
+  claim never uses State.vote_on_challenge except [challenge_routes.vote]
+  claim never uses State.withdraw_challenge except [challenge_routes.withdraw]
 
   ballot_routes.add_routes(edit router)
   challenge_routes.add_routes(edit router)

@@ -31,7 +31,15 @@ pub fn Motion.in_favor(self) -> Int { @votes.count((_, vote) => vote.is_in_favor
 
 pub fn Motion.against(self) -> Int { @votes.count((_, vote) => not vote.is_in_favor) }
 
-pub fn Motion.last_vote_at(self) -> Moment? { @votes.map((_, vote) => vote.cast_at).max() }
+pub fn Motion.last_vote_at(self) -> Moment? {
+  claim (result is none) == (@votes.size == 0)
+  claim if result is some(last) {
+    (every _, vote in @votes { vote.cast_at <= last })
+      and any _, vote in @votes { vote.cast_at == last }
+  }
+
+  @votes.map((_, vote) => vote.cast_at).max()
+}
 
 pub fn Motion.decide(edit self, outcome: Outcome, policy: Policy, now: Moment) {
   require @is_pending()

@@ -110,21 +110,39 @@ pub fn State.file_evidence(edit self, id: Str, report: Evidence) {
   }
 
   Evidence { observed_at, is_unrest, .. } = report
-  pending = @pending_ids()
-  for done, ballot_id in pending {
-    invariant every other: Text {
-      if @ballots.row(other) is some(ballot) and ballot.has_stale_vote(observed_at, is_unrest) {
-        pending[done..].has(other)
-      }
-    }
-
-    _ = @ballots.update(ballot_id, ballot => ballot.reopen_if_stale(id, observed_at, is_unrest))
-  }
-
+  @reopen_stale_ballots(id, observed_at, is_unrest)
   @reopen_stale_challenges(id, observed_at, is_unrest)
 }
 
+fn State.reopen_stale_ballots(edit self, report_id: Str, observed_at: Moment, is_unrest: Bool) {
+  claim every id: Text {
+    has_heard((old @ballots).row(id), @ballots.row(id), report_id, observed_at, is_unrest)
+  }
+
+  pending = @pending_ids()
+  for done, id in pending {
+    invariant every other: Text {
+      if pending[..done].has(other) {
+        has_heard((old @ballots).row(other), @ballots.row(other), report_id, observed_at, is_unrest)
+      } else {
+        identical(@ballots.row(other), (old @ballots).row(other))
+      }
+    }
+
+    _ = @ballots.update(id, ballot => ballot.reopen_if_stale(report_id, observed_at, is_unrest))
+  }
+}
+
 fn State.last_unrest_id(self) -> Text? {
+  claim if result is some(id) { @evidence.row(id) is some(last) and is_standing_unrest(last) }
+  claim every other: Text {
+    if @evidence.row(other) is some(report) and is_standing_unrest(report) {
+      result is some(id)
+        and @evidence.row(id) is some(last)
+        and report.observed_at <= last.observed_at
+    }
+  }
+
   @evidence.all_by(it => it.unrest).under("standing").reversed().limit(1).keys().first()
 }
 

@@ -2,25 +2,49 @@
 part of state
 
 // Any number of challenges may be pending, so `last_vote` lets a report visit only those that it
-// reopens. A decided one keeps a key there, for the same reason as a dismissed report does.
-pub data ChallengeIndexes { status: store.Index<Text>, last_vote: store.Index<(Text, Moment)> }
+// reopens. A decided one's key moves to `final_vote`, for the same reason as a dismissed report
+// keeps one.
+pub data ChallengeIndexes {
+  status: store.Index<Text>,
+  last_vote: store.Index<Moment>,
+  final_vote: store.Index<Moment>,
+}
 
 pub ChallengeIndexes is store.Indexes<Text, Challenge> {
   fn add_keys(edit self, _id: Text, challenge: Challenge) {
-    status: Text = if challenge.is_pending() { "pending" } else { "decided" }
-    @status.add(status)
-    if challenge.last_vote_at() is some(at) { @last_vote.add((status, at)) }
+    @status.add(if challenge.is_pending() { "pending" } else { "decided" })
+    if challenge.last_vote_at() is some(at) {
+      if challenge.is_pending() { @last_vote.add(at) } else { @final_vote.add(at) }
+    }
   }
 }
 
 // The pending challenges that have a vote.
 fn State.voted_challenges(self) -> List<Text> {
-  @challenges.all_by(it => it.last_vote).under("pending").keys()
+  claim every id in result {
+    @challenges.row(id) is some(row) and row.decision is none and row.votes.size > 0
+  }
+
+  claim every id: Text {
+    result.has(id)
+      == (@challenges.row(id) is some(row) and row.decision is none and row.votes.size > 0)
+  }
+
+  @challenges.all_by(it => it.last_vote).keys()
 }
 
 // Those that have a vote that was cast after this time.
 fn State.challenges_voted_after(self, time: Moment) -> List<Text> {
-  @challenges.all_by(it => it.last_vote).under("pending").after(("pending", time)).keys()
+  claim every id in result {
+    @challenges.row(id) is some(row) and row.has_stale_vote(time, is_unrest: false)
+  }
+
+  claim every id: Text {
+    result.has(id)
+      == (@challenges.row(id) is some(row) and row.has_stale_vote(time, is_unrest: false))
+  }
+
+  @challenges.all_by(it => it.last_vote).after(time).keys()
 }
 
 // Returns the pending challenge that a report is in, if there is one.
@@ -35,6 +59,26 @@ fn State.is_pending_challenge(self, id: Str) -> Bool {
 
 // Each refusal is tried on all of the ids before the next, so their order makes no difference.
 pub fn State.open_challenge(edit self, id: Str, objection: Objection, reason: Prose) {
+  claim succeeds == every report_id in objection.evidence {
+    @evidence.row(report_id) is some(report)
+      and (objection.role == :scientist or report.observer == objection.proposer)
+      and report.dismissed_by is none
+      and (old self).challenged_by(report_id) is none
+  }
+
+  claim if succeeds {
+    @challenges.row(id)?.proposal == objection and @challenge_reasons.row(id) == reason
+  }
+
+  claim if succeeds {
+    every other: Text {
+      @last_challenges.row(other)
+        == if objection.evidence.has(other) { some(id) } else { (old @last_challenges).row(other) }
+    }
+  }
+
+  claim identical(@challenge_votes, old @challenge_votes)  // Opening a challenge isn't a vote.
+
   Objection { evidence, proposer, role, .. } = objection
   if not evidence.all(each => @evidence.has(each)) { fail Refusal.not_found }
   if role == :observer and not evidence.all(each => @evidence.get(each)?.observer == proposer) {
@@ -49,10 +93,41 @@ pub fn State.open_challenge(edit self, id: Str, objection: Objection, reason: Pr
 
   @challenges.insert(id, Challenge { proposal: objection })
   @challenge_reasons.insert(id, reason)
-  for report_id in evidence { @last_challenges.put(report_id, id) }
+  for done, report_id in evidence {
+    invariant every other: Text {
+      @last_challenges.row(other)
+        == if evidence[..done].has(other) { some(id) } else { (old @last_challenges).row(other) }
+    }
+
+    @last_challenges.put(report_id, id)
+  }
 }
 
 pub fn State.vote_on_challenge(edit self, id: Str, vote_id: Str, vote: Vote) {
+  claim succeeds
+    == ((old @challenges).row(id) is some(challenge)
+      and challenge.decision is none
+      and challenge.round == vote.round
+      and @policy.scientists.has(vote.scientist))
+  claim if succeeds { @challenge_votes.row((id, vote_id)) == vote }
+
+  // Only a missing quorum keeps a vote in favor from carrying it.
+  claim if succeeds and @challenges.row(id) is some(challenge) {
+    (challenge.decision?.outcome == :carried)
+      == (vote.is_in_favor
+        and challenge.votes.count((_, each) => each.is_in_favor) >= @policy.quorum)
+  }
+
+  // A vote leaves the challenge pending only if a quorum is still within reach.
+  claim if succeeds and @challenges.row(id) is some(challenge) and challenge.decision is none {
+    @policy.scientists.size - challenge.votes.count((_, each) => not each.is_in_favor)
+      >= @policy.quorum
+  }
+
+  // Even a dismissal leaves the level, the ballots and the other challenges alone.
+  claim @level == old @level and identical(@ballots, old @ballots)
+  claim if succeeds { @challenges.differs_only_at(old @challenges, id) }
+
   var challenge = @challenges.get(id) else fail Refusal.not_found
   challenge.cast(vote, @policy, last_unrest: none)  // It doesn't wait for quiet.
   @challenges.put(id, challenge)
@@ -61,7 +136,22 @@ pub fn State.vote_on_challenge(edit self, id: Str, vote_id: Str, vote: Vote) {
 }
 
 fn State.dismiss(edit self, reports: [Text], challenge_id: Str) {
-  for id in reports {
+  claim every id: Text {
+    is_marked((old @evidence).row(id), @evidence.row(id), reports.has(id), challenge_id)
+  }
+
+  claim @knows_last_unrest() and @accounts_for_unrest()
+
+  for done, id in reports {
+    invariant every other: Text {
+      is_marked(
+        (old @evidence).row(other),
+        @evidence.row(other),
+        reports[..done].has(other),
+        challenge_id,
+      )
+    }
+
     _ = @evidence.update(id, report => report.dismissed_by = challenge_id)
   }
 
@@ -71,6 +161,15 @@ fn State.dismiss(edit self, reports: [Text], challenge_id: Str) {
 }
 
 pub fn State.withdraw_challenge(edit self, id: Str, name: Str, role: access.Role, now: Moment) {
+  claim succeeds
+    == ((old @challenges).row(id) is some(challenge)
+      and challenge.decision is none
+      and challenge.proposal.proposer == name
+      and challenge.proposal.role == role)
+  claim if succeeds { @challenges.row(id)?.decision?.outcome == :withdrawn }
+  claim if succeeds { @challenges.differs_only_at(old @challenges, id) }
+  claim identical(@challenge_votes, old @challenge_votes)
+
   var challenge = @challenges.get(id) else fail Refusal.not_found
   is_by_proposer = name == challenge.proposal.proposer and role == challenge.proposal.role
   challenge.withdraw(is_by_proposer, @policy, now)
@@ -79,8 +178,26 @@ pub fn State.withdraw_challenge(edit self, id: Str, name: Str, role: access.Role
 }
 
 fn State.reopen_stale_challenges(edit self, report_id: Str, observed_at: Moment, is_unrest: Bool) {
+  claim every id: Text {
+    has_heard((old @challenges).row(id), @challenges.row(id), report_id, observed_at, is_unrest)
+  }
+
   stale = if is_unrest { @voted_challenges() } else { @challenges_voted_after(observed_at) }
-  for id in stale {
+  for done, id in stale {
+    invariant every other: Text {
+      if stale[..done].has(other) {
+        has_heard(
+          (old @challenges).row(other),
+          @challenges.row(other),
+          report_id,
+          observed_at,
+          is_unrest,
+        )
+      } else {
+        identical(@challenges.row(other), (old @challenges).row(other))
+      }
+    }
+
     _ = @challenges.update(
       id,
       challenge => challenge.reopen_if_stale(report_id, observed_at, is_unrest),
@@ -90,7 +207,20 @@ fn State.reopen_stale_challenges(edit self, report_id: Str, observed_at: Moment,
 
 // This saves only the challenges that lose a vote, so that a full store can still start.
 fn State.drop_lapsed_challenge_votes(edit self) {
-  for id in @voted_challenges() {
+  claim every id: Text {
+    has_lapsed((old @challenges).row(id), @challenges.row(id), @policy)
+  }
+
+  voted = @voted_challenges()
+  for done, id in voted {
+    invariant every other: Text {
+      if voted[..done].has(other) {
+        has_lapsed((old @challenges).row(other), @challenges.row(other), @policy)
+      } else {
+        identical(@challenges.row(other), (old @challenges).row(other))
+      }
+    }
+
     var challenge = @challenges.get(id) else panic("an index has only its table's rows")
     if challenge.votes.all((name, _) => @policy.scientists.has(name)) { continue }
     challenge.votes.retain((name, _) => @policy.scientists.has(name))

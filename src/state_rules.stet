@@ -210,8 +210,24 @@ pub State is saved_state.Stored {
         }
       }
 
+      // The other harm, which doesn't trust the index: a vote outlasts a report of unrest, and
+      // could go on to dismiss something.
+      proved require every report_id: Text {
+        if before.evidence.row(report_id) is none and evidence.row(report_id)?.is_unrest == true {
+          every id: Text {
+            if challenges.row(id) is some(challenge) and challenge.decision is none {
+              challenge.votes.size == 0
+            }
+          }
+        }
+      }
+
       proved require if before.is_valid() { after.is_valid() }
       proved require if before.counts_recorded_votes() { after.counts_recorded_votes() }
+      proved require if before.counts_recorded_challenge_votes() {
+        after.counts_recorded_challenge_votes()
+      }
+
       proved require if before.is_valid() { has_quorum }
       proved require if before.is_valid() { was_quiet }
       proved require if before.is_valid() { has_grounds }

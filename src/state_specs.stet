@@ -2,7 +2,9 @@
 // a new state is proved to meet them here, and `State.rules` proves that each change keeps them.
 part of state
 
-spec fn State.is_valid(self) -> Bool { @knows_last_unrest() and @has_current_ballots() }
+spec fn State.is_valid(self) -> Bool {
+  @knows_last_unrest() and @has_current_ballots() and @has_current_challenges()
+}
 
 spec fn is_standing_unrest(report: Evidence) -> Bool {
   report.is_unrest and report.dismissed_by is none
@@ -31,6 +33,21 @@ spec fn is_current(ballot: Ballot, level: Level, policy: Policy) -> Bool {
       and every name, _ in ballot.votes { policy.scientists.has(name) })
 }
 
+// A pending challenge has only the votes of today's scientists. Its reports stand, and it's the
+// last challenge of each, so no other that's pending has them.
+spec fn State.has_current_challenges(self) -> Bool {
+  every id: Text {
+    if @challenges.row(id) is some(challenge) and challenge.decision is none {
+      (every name, _ in challenge.votes { @policy.scientists.has(name) })
+        and every report_id in challenge.proposal.evidence {
+          @evidence.row(report_id) is some(report)
+            and report.dismissed_by is none
+            and @last_challenges.row(report_id) == id
+        }
+    }
+  }
+}
+
 // Each vote on a ballot is under its scientist's name, from the ballot's round, and on record.
 spec fn State.counts_recorded_votes(self) -> Bool {
   every id: Text {
@@ -44,6 +61,23 @@ spec fn State.counts_recorded_votes(self) -> Bool {
 
 spec fn State.has_recorded(self, id: Str, vote: Vote) -> Bool {
   any vote_id: Text { @votes.row((id, vote_id)) == vote }
+}
+
+// The same for each vote on a challenge.
+spec fn State.counts_recorded_challenge_votes(self) -> Bool {
+  every id: Text {
+    if @challenges.row(id) is some(challenge) {
+      every name, vote in challenge.votes {
+        vote.scientist == name
+          and vote.round == challenge.round
+          and @has_recorded_on_challenge(id, vote)
+      }
+    }
+  }
+}
+
+spec fn State.has_recorded_on_challenge(self, id: Str, vote: Vote) -> Bool {
+  any vote_id: Text { @challenge_votes.row((id, vote_id)) == vote }
 }
 
 // The level is the first one, or that of a ballot that carried with the quorum that it shows.
@@ -66,6 +100,7 @@ spec fn State.accounts_for_unrest(self) -> Bool {
 
 pub proof fn new_state_is_valid() {
   claim State {}.is_valid() and State {}.counts_recorded_votes()
+  claim State {}.counts_recorded_challenge_votes()
   claim State {}.accounts_for_level() and State {}.accounts_for_unrest()
 }
 
@@ -78,5 +113,40 @@ spec fn is_closed(was: Ballot?, now: Ballot?, decision: Decision) -> Bool {
 spec fn State.has_pending_ballot_for(self, level: Level) -> Bool {
   any id: Text {
     @ballots.row(id) is some(ballot) and ballot.decision is none and ballot.proposal.to == level
+  }
+}
+
+// Whether a report is as it was, except that it's dismissed if it was named.
+spec fn is_marked(was: Evidence?, now: Evidence?, is_named: Bool, challenge_id: Str) -> Bool {
+  report = was else return now is none
+  now == if is_named { Evidence { ..report, dismissed_by: challenge_id } } else { report }
+}
+
+// Whether a motion is in its next round if this report outdates a vote, or else is as it was.
+spec fn has_heard<P: Proposed + Copy + Owned>(
+  was: Motion<P>?,
+  now: Motion<P>?,
+  report_id: Str,
+  observed_at: Moment,
+  is_unrest: Bool,
+) -> Bool {
+  earlier = was else return now is none
+  motion = now else return false
+  if not earlier.has_stale_vote(observed_at, is_unrest) { return identical(motion, earlier) }
+  identical(motion.proposal, earlier.proposal)
+    and motion.decision is none
+    and motion.votes.size == 0
+    and motion.round == earlier.round + 1
+    and motion.reopened_by == report_id
+}
+
+// Whether a challenge is as it was, except that a pending one has only duty scientists' votes.
+spec fn has_lapsed(was: Challenge?, now: Challenge?, policy: Policy) -> Bool {
+  earlier = was else return now is none
+  challenge = now else return false
+  if earlier.decision is not none { return identical(challenge, earlier) }
+  identical(challenge, Challenge { ..earlier, votes: challenge.votes }) and every name: Text {
+    challenge.votes.get(name)
+      == if policy.scientists.has(name) { earlier.votes.get(name) } else { none }
   }
 }
