@@ -54,6 +54,8 @@ pub fn State.challenged_by(self, report_id: Str) -> Text? {
 }
 
 fn State.is_pending_challenge(self, id: Str) -> Bool {
+  claim result == (@challenges.row(id) is some(challenge) and challenge.decision is none)
+
   @challenges.read(id, challenge => challenge.is_pending()) == true
 }
 
