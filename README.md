@@ -14,6 +14,9 @@ scientists propose a level and vote on it. The levels are `normal` (where it sta
   whenever the unrest happened.
 - **Competing proposals** run side by side, one for each level. The first to carry supersedes the
   rest.
+- **A mistaken report can be challenged,** by a scientist or by the observer who filed it. A quorum
+  in favor dismisses it for good, and it then no longer counts toward the quiet period. Evidence
+  reopens a challenge just as it does a downgrade. A blocked ballot names its report in `blocked_by`.
 
 NOTES.md has the finer rules.
 
@@ -53,19 +56,24 @@ In another terminal, report unrest and raise the level:
 |-|-|-|
 | `GET /level` | anyone | The level, and since when |
 | `GET /healthz` | anyone | Whether the server is up |
-| `GET /policy` | any token | The scientists, the quorum, the quiet period and the last unrest |
+| `GET /policy` | any token | The scientists, the quorum, the quiet period, the last standing unrest, and what blocks downgrades |
 | `POST /evidence` | observer | Files `description`, `unrest` and `observed_at` |
-| `GET /evidence`, `/evidence/:id` | any token | The evidence |
+| `GET /evidence`, `/evidence/:id` | any token | The evidence, with `challenged_by` and `dismissed_by` |
 | `POST /ballots` | scientist | Proposes a `level`, with a `reason` |
 | `GET /ballots`, `/ballots/pending`, `/ballots/:id` | any token | Ballots, with the votes that count |
 | `POST /ballots/:id/votes` | scientist | Votes, with `in_favor` and the ballot's `round` |
 | `GET /ballots/:id/votes` | any token | Every vote cast, including those that no longer count |
 | `POST /ballots/:id/withdraw` | its proposer | Ends a pending ballot |
+| `POST /challenges` | scientist, or the reports' observer | Challenges `evidence`, a list of 1 to 200 report ids, with a `reason` |
+| `GET /challenges`, `/challenges/pending`, `/challenges/:id` | any token | Challenges, with the votes that count |
+| `POST /challenges/:id/votes` | scientist | Votes, as on a ballot |
+| `GET /challenges/:id/votes` | any token | Every vote cast on it |
+| `POST /challenges/:id/withdraw` | its proposer, in the same role | Ends a pending challenge |
 
-A ballot's `status` is `pending`, `carried`, `rejected`, `superseded` or `withdrawn`. Lists put the
-newest first. All but the pending ballots come in pages: pass `?limit=` (up to 200), and a page's
-`next` as `?from=`. An error is `{"error": code, "message": …}`. To retry a write safely, send an
-`Idempotency-Key` header.
+A ballot's `status` is `pending`, `carried`, `rejected`, `superseded` or `withdrawn`, and so is a
+challenge's, except that nothing supersedes one. Lists put the newest first. All but the pending
+ballots come in pages: pass `?limit=` (up to 200), and a page's `next` as `?from=`. An error is
+`{"error": code, "message": …}`. To retry a write safely, send an `Idempotency-Key` header.
 
 ## Limits
 
@@ -73,6 +81,10 @@ newest first. All but the pending ballots come in pages: pass `?limit=` (up to 2
   random.
 - A `from` that isn't a page's `next` gives the first page.
 - Look-alike letters from different alphabets make two names.
+- A report reopens all of its stale challenges in one change, which takes about a quarter of a second
+  for 20,000. If some 75,000 pending challenges all have votes, a report that would reopen them gets
+  422 until some are decided. Challenges with no votes cost a report nothing.
+- Once a challenge has been opened, earlier versions won't start on the data.
 
 ## What's proved, and what isn't
 
@@ -80,21 +92,26 @@ newest first. All but the pending ballots come in pages: pass `?limit=` (up to 2
 - No request changes the quorum, the quiet period or the list of scientists.
 - The level changes only when a pending ballot for that level carries, with a quorum of current
   scientists in favor. Every ballot that's marked as carried had that quorum, and set the level.
-- The level is never lowered while the record has unrest that happened in the quiet period,
-  whenever it was reported. The unrest that blocks a downgrade is always from a report on record.
-- A ballot counts one vote for each name. Only a duty scientist who's signed in as a scientist,
-  under that name, can cast it, and it's dated by the server's clock.
-- Each vote that counts is from its ballot's current round, and is in the record of votes. It stays
-  until its scientist votes again or goes off duty, or the ballot reopens.
-- New evidence leaves no pending ballot with a vote that it predates, and a new report of unrest
-  leaves no vote at all on a pending downgrade. So no vote that was cast before that report counts
-  toward lowering the level.
-- Nothing else reopens a ballot. A report adds one round at most, which starts with no votes.
+- The level is never lowered while a standing report has unrest that happened in the quiet period,
+  whenever it was reported. The unrest that blocks a downgrade is always from a standing report.
+- A report is dismissed only when a pending challenge that names it carries, with a quorum of
+  current scientists in favor. That dismisses all of the challenge's reports, and is final.
+- A ballot or a challenge counts one vote for each name. Only a duty scientist who's signed in as a
+  scientist, under that name, can cast it, and it's dated by the server's clock.
+- Each vote that counts is from the current round, and is in the record of votes. It stays until its
+  scientist votes again or goes off duty, or the next round begins.
+- New evidence leaves no pending ballot or challenge with a vote that it predates, and a new report
+  of unrest leaves no vote at all on a pending downgrade or challenge. So no vote that was cast
+  before that report counts toward lowering the level, or dismissing anything.
+- Nothing else reopens either. A report adds one round at most, which starts with no votes.
 - A ballot is rejected only when a quorum is out of reach, superseded only when another carries,
-  and withdrawn only by its proposer.
-- Reports and proposals name their caller, who has the right role, and the time that they arrived.
-  No report is dated more than five minutes ahead.
-- Decided ballots, proposals, evidence and the record of votes are never edited or removed.
+  and withdrawn only by its proposer. So is a challenge, except that it's never superseded, and its
+  proposer has to have the role that they opened it in.
+- An observer challenges only their own reports, and a report is in one pending challenge at most.
+- Reports, proposals and challenges name their caller, who has the right role, and the time that they
+  arrived. No report is dated more than five minutes ahead.
+- Decided ballots and challenges, what was proposed and the record of votes are never edited or
+  removed. Nor is a report, except to mark it as dismissed.
 
 **Proved** of the functions that the routes call, so that refusing everything wouldn't pass:
 - A duty scientist's vote in a pending ballot's current round is accepted and recorded. Only a
@@ -104,8 +121,13 @@ newest first. All but the pending ballots come in pages: pass `?limit=` (up to 2
   pending ballot.
 - Filing evidence records it, and doesn't move the level.
 - A vote is recorded on no other ballot, and proposing or withdrawing casts none.
-- The functions that vote, propose, withdraw and file evidence are each called by just their own
-  route. It passes the ballot's id and the fields of the parsed request unchanged. That it does make
+- Standing reports that aren't being challenged can always be challenged by someone who may. That
+  casts no vote, and the proposer can withdraw the challenge while it's pending.
+- A duty scientist's vote in a pending challenge's current round is accepted and recorded, and only a
+  missing quorum keeps a vote in favor from carrying it. It leaves the challenge pending only if a
+  quorum is within reach, and never changes the level, a ballot or another challenge.
+- The functions that vote, propose, challenge, withdraw and file evidence are each called by just
+  their own route. It passes the id and the fields of the parsed request unchanged. That it does make
   the call, and what it replies, are only tested.
 - The function that opens a full store's reserve to a ballot never does so for a downgrade.
 - The view that `GET /level` is made from has the stored level.
@@ -120,7 +142,7 @@ newest first. All but the pending ballots come in pages: pass `?limit=` (up to 2
 - They count names, and not people.
 - They say nothing of a call that panics, which saves nothing.
 - A valid request can still be refused by the store, as when it's full.
-- Those about the level, the outcomes and the votes that count follow the data from an empty store.
+- Those about the level, dismissals, the outcomes and the votes that count follow the data from an empty store.
   Nothing checks the rows that are already there when the server starts. In particular, unrest that
   an earlier version filed may have left votes on a pending downgrade, and those still count.
 
@@ -134,13 +156,15 @@ test trusts the stored time of the last unrest, which only the proofs tie to the
   and that a start with a bad setting or a busy port drops no vote.
 - That a store has scientists just when it's an observatory, even one that an earlier version saved.
   Also what a start says, its exit code, and that a first start which is cut short can be run again.
-- The JSON that comes in and goes out.
-- That the level can still be raised once reports have filled the memory.
+- The JSON that comes in and goes out, including which report `blocked_by` names, and which refusal a
+  challenge gets when several apply.
+- That the level can still be raised once reports have filled the memory, and that challenges can't
+  then be opened, voted on or withdrawn. Neither is tested on a full disk.
 - What happens in races, crashes and disk faults.
 
 The state and the whole server are also compared with a plain model (src/model.tests), on generated
 steps. Those have one to four scientists under any quorum, restarts with new settings, votes for
-the wrong round, and reports that are late or dated ahead.
+the wrong round, reports that are late or dated ahead, and challenges that overlap.
 
 **Trusted:** the machine's clock, the times that observers give, that the operator gives each person
 just one name, and that `DATA` doesn't name some other observatory, such as an old copy.
