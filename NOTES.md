@@ -1,7 +1,11 @@
 # Notes
 
 ## Open questions about the spec
-None.
+- **What happens to a raise when a ballot for a higher level carries first?** The ticket "Keep a raise
+  open when another ballot carries" keeps every raise pending, and lets it carry with no wait for
+  quiet. But once `warning` has carried, a ballot for `advisory` would lower the level, during unrest
+  and on votes from before it, against rules 3 and 4. So that raise is still superseded, and going
+  down to its level takes a new proposal, which is a downgrade. Is that what's wanted?
 
 ## Rules that must always hold
 1. The level never changes without a quorum of duty scientists in favor of that very level.
@@ -21,7 +25,8 @@ None.
 9. Each vote that counts is from the current round of its ballot or challenge, and is in the record of
    votes. It counts until its scientist votes again or goes off duty, or the next round begins.
 10. A ballot that's marked as carried had a quorum, and set the level. Otherwise a ballot ends only
-    when a quorum is out of reach, another ballot carries, or its proposer withdraws it.
+    when a quorum is out of reach, its proposer withdraws it, or another ballot carries. That last
+    ends every downgrade, and a raise only if it's no longer above the level.
 11. A server that can't find its observatory never shows a level. Only `FIRST_START=1` creates one,
     and it never serves, or changes an observatory that's there.
 12. A report stops counting only when a quorum of duty scientists, each counted once, votes to dismiss
@@ -32,6 +37,9 @@ None.
     in.
 14. A dismissal doesn't move the level, or carry, end or reopen any ballot or other challenge.
 15. An observer challenges only their own reports, and a report is in one pending challenge at most.
+16. A vote to raise the level is never lost because a ballot for a lower level carried first. The raise
+    stays pending just as it was, with its id, its round and its votes for and against.
+17. A ballot that was proposed as a raise never lowers the level, and a downgrade never raises it.
 
 ## Other rules
 - Proposing a level isn't a vote for it. A proposal may skip levels, but can't be for the current one.
@@ -39,6 +47,10 @@ None.
 - Votes against are no veto. A ballot is rejected only when so many are against it that the other
   scientists can't make a quorum. The same level can then be proposed again.
 - A pending ballot doesn't expire.
+- `from_level` is the level that a ballot was proposed from, which for a raise may no longer hold.
+- A raise that outlasts another ballot carries only with a vote in favor of its own, even if a restart
+  has lowered the quorum to the votes that it has.
+- A downgrade is superseded even if the one that carried went lower, so that it would now be a raise.
 - Late evidence reopens a raise too, even if it's of unrest. So in a busy crisis, scientists have to
   reach a quorum between two late reports.
 - The quiet period is the stretch of time that ends at the downgrade. It doesn't start with the
