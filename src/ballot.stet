@@ -13,6 +13,12 @@ pub fn Proposal.is_downgrade(self) -> Bool {
   @to.is_below(@from)
 }
 
+// Whether it stays open when another ballot sets this level. A raise that the level has passed
+// doesn't, since it would then lower the level with no quiet period.
+pub fn Proposal.outlasts_move_to(self, level: Level) -> Bool {
+  not @is_downgrade() and level.is_below(@to)
+}
+
 pub Proposal is Proposed {
   fn eases_alert(self) -> Bool { @is_downgrade() }
 }

@@ -71,7 +71,7 @@ test "a rejected level can be proposed again" {
   })
 }
 
-test "a ballot that carries supersedes its competitors" {
+test "a raise that carries supersedes a raise to a lower level" {
   with_server(() => {
     advisory = open_ballot("advisory")
     _ = cast("cy", advisory)

@@ -28,15 +28,27 @@ test "a scientist who votes several times at once counts once" {
   })
 }
 
-test "when two ballots get their last vote at once, only one carries" {
+test "when two raises get their last vote at once, the higher one sets the level" {
   with_server(() => {
     ids = [open_ballot("watch"), open_ballot("warning")]
     for id in ids { _ = cast("ann", id) }
     statuses =
       simulate(only: [], () => tasks.map_index(2, i => cast(["bo", "cy"][i], ids[i]).status()))
+    expect statuses[1] == 200 and public_level() == "warning"
+    expect (statuses[0], shown(ids[0]).text_at("status")) is (200, "carried") | (409, "superseded")
+  })
+}
+
+test "when two downgrades get their last vote at once, only one carries" {
+  with_server(() => {
+    _ = move_to("warning")
+    ids = [open_ballot("normal"), open_ballot("watch")]
+    for id in ids { _ = cast("ann", id) }
+    statuses =
+      simulate(only: [], () => tasks.map_index(2, i => cast(["bo", "cy"][i], ids[i]).status()))
     winner = if statuses[0] == 200 { 0 } else { 1 }
     expect statuses.sorted() == [200, 409]
-    expect public_level() == ["watch", "warning"][winner]
+    expect public_level() == ["normal", "watch"][winner]
     expect shown(ids[1 - winner]).text_at("status") == "superseded"
   })
 }
@@ -154,17 +166,18 @@ test "whatever fails, a challenge dismisses all of its reports or none" {
 }
 
 // Everyone shares one observatory's records, so each "customer" is the same people. This passes
-// through a raise, a reopening, a downgrade, a withdrawal and some challenges, for the searches
-// below to vary.
+// through a raise that leaves another open, a reopening, a downgrade, a withdrawal and some
+// challenges, for the searches below to vary.
 fn set_up(name: Str) -> Customer {
   (ann, olga) = (person("ann"), person("olga"))
-  _ = move_to("advisory")
+  warning = open_ballot("warning")
+  _ = move_to("watch")
   id = open_ballot("normal")
   _ = cast("bo", id)
   _ = olga.post("/evidence", evidence_body(now() - 30h, unrest: true, description: name))
   for voter in ["ann", "bo"] { _ = cast(voter, id, round: 2) }
-  _ = ann.post("/ballots/{open_ballot("watch")}/withdraw", "")
-  _ = open_ballot("warning")
+  _ = ann.post("/ballots/{warning}/withdraw", "")
+  _ = open_ballot("advisory")  // The next customer's raise supersedes this.
   _ = dismiss([unrest(now())])
   doubted = unrest(now() - 30h)
   _ = withdraw_challenge("olga", open_challenge([doubted]))

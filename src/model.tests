@@ -81,7 +81,7 @@ pub data PlainVote {
 }
 
 pub data PlainPoll { status: Text = "pending", round: Int = 1, record: List<PlainVote> = [] }
-pub data PlainBallot { rank: Rank, proposer: Who, poll: PlainPoll = PlainPoll {} }
+pub data PlainBallot { rank: Rank, is_raise: Bool, proposer: Who, poll: PlainPoll = PlainPoll {} }
 pub data PlainChallenge { reports: List<Int>, proposer: Caller, poll: PlainPoll = PlainPoll {} }
 pub data PlainReport { minute: Int, is_unrest: Bool }
 
@@ -184,7 +184,7 @@ pub fn Model.apply(edit self, step: Step) -> Bool {
     :report(lead, is_unrest) => @report(@minute + lead, is_unrest)
     :propose(who, rank) => {
       if not @settings.has(who) or rank == @rank or @pending(rank) is not none { return false }
-      @ballots.push(PlainBallot { rank, proposer: who })
+      @ballots.push(PlainBallot { rank, is_raise: rank > @rank, proposer: who })
     }
     :vote(who, rank, is_in_favor, slip) => {
       at = @pending(rank) else return false
@@ -251,7 +251,8 @@ fn Model.vote(edit self, at: Int, vote: PlainVote) {
       and @ballots[at].poll.count(true) >= quorum
       and (rank > @rank or @is_quiet()) {
     for edit ballot in @ballots {
-      if ballot.poll.status == "pending" { ballot.poll.status = "superseded" }
+      stays_open = ballot.is_raise and ballot.rank > rank
+      if ballot.poll.status == "pending" and not stays_open { ballot.poll.status = "superseded" }
     }
 
     @ballots[at].poll.status = "carried"

@@ -239,8 +239,7 @@ pub fn State.withdraw(edit self, id: Str, scientist: Str, now: Moment) {
   @ballots.put(id, ballot)
 }
 
-// These were proposed from a level that no longer holds, so what was a raise may now be a
-// downgrade.
+// Ends each pending ballot, except for the raises that are still above the new level.
 fn State.supersede_pending(edit self, now: Moment) {
   spec decision = Decision { outcome: :superseded, at: now, quorum: (old @policy).quorum }
   claim every id: Text {
@@ -257,6 +256,7 @@ fn State.supersede_pending(edit self, now: Moment) {
       }
     }
 
-    _ = @ballots.update(id, ballot => ballot.decide(:superseded, @policy, now))
+    if @ballots.get(id) is some(ballot) and ballot.proposal.outlasts_move_to(@level) { continue }
+    _ = @ballots.update(id, each => each.decide(:superseded, @policy, now))
   }
 }
