@@ -1,8 +1,8 @@
 // What happens to the pending ballots when another carries.
 import server/scenarios { anonymous, start, wait }
 import ./observatory {
-  cast, move_to, now, open_ballot, person, propose, public_level, refusal, shown, tally, unrest,
-  with_server,
+  cast, filed, move_to, now, open_ballot, person, propose, public_level, refusal, shown, tally,
+  tokens, unrest, with_server,
 }
 
 with scenarios
@@ -94,5 +94,107 @@ test "a raise that the level has passed can't lower it during unrest" {
     downgrade = open_ballot("watch")
     _ = cast("cy", downgrade)
     expect tally(cast("bo", downgrade)) == "pending in round 1, 2 to 0"
+  })
+}
+
+test "only evidence that predates a vote reopens a raise that stayed open" {
+  with_short_quiet(() => {
+    ten = now()
+    (advisory, warning) = carry_advisory_first()
+    decided = shown(advisory).body
+    wait(5m)
+    _ = unrest(ten + 2m)
+    kept = shown(warning)
+    expect tally(kept) == "pending in round 1, 1 to 0"
+    expect kept.json_at("blocked_until") == "null" and kept.json_at("blocked_by") == "null"
+
+    wait(5m)
+    late = filed("olga", ten - 5m, unrest: false)
+    expect tally(shown(warning)) == "pending in round 2, 0 to 0"
+    expect shown(warning).text_at("reopened_by") == late and shown(advisory).body == decided
+
+    wait(5m)
+    _ = cast("cy", warning, round: 2)
+    expect tally(cast("bo", warning, round: 2)) == "carried in round 2, 2 to 0"
+    expect public_level() == "warning"
+  })
+}
+
+test "a raise that was reopened keeps its round, and the report that began it" {
+  with_short_quiet(() => {
+    warning = open_ballot("warning")
+    _ = cast("cy", warning)
+    late = unrest(now() - 5m)
+    was = cast("cy", warning, round: 2)
+    expect was.text_at("reopened_by") == late
+    _ = move_to("advisory")
+    expect shown(warning).body == was.body
+    expect refusal(cast("bo", warning, round: 1)) == "409 wrong_round"
+  })
+}
+
+test "a raise that stayed open holds its level until its proposer withdraws it" {
+  with_short_quiet(() => {
+    (_, warning) = carry_advisory_first()
+    path = "/ballots/{warning}/withdraw"
+    expect refusal(propose("bo", "warning")) == "409 already_proposed"
+    expect refusal(person("bo").post(path, "")) == "403 not_the_proposer"
+    expect person("cy").post(path, "").text_at("status") == "withdrawn"
+
+    again = propose("bo", "warning")
+    expect again.status() == 201 and again.text_at("from_level") == "advisory"
+    expect again.int_at("votes.size") == 0
+  })
+}
+
+test "a raise that stays open keeps its votes against, and can be rejected" {
+  with_short_quiet(() => {
+    (advisory, warning) = (open_ballot("advisory"), open_ballot("warning"))
+    _ = cast("ann", warning, in_favor: false)
+    carry(advisory)
+    expect tally(shown(warning)) == "pending in round 1, 0 to 1"
+    expect cast("bo", warning, in_favor: false).text_at("status") == "rejected"
+    expect public_level() == "advisory"
+  })
+}
+
+test "a raise stays open across restarts, and loses the vote of a scientist who goes off duty" {
+  with_short_quiet(() => {
+    (_, warning) = carry_advisory_first()
+    start([])
+    expect tally(shown(warning)) == "pending in round 1, 1 to 0"
+
+    start(["SCIENTIST_TOKENS={tokens(["ann", "bo"])}"])
+    expect tally(shown(warning)) == "pending in round 1, 0 to 0"
+    record = person("olga").get("/ballots/{warning}/votes")
+    expect record.int_at("votes.size") == 1 and record.text_at("votes.0.scientist") == "cy"
+    expect cast("ann", warning).text_at("status") == "pending"
+    expect cast("bo", warning).text_at("status") == "carried" and public_level() == "warning"
+  })
+}
+
+test "a raise doesn't carry along with another, even if it has the votes for a new quorum" {
+  with_short_quiet(() => {
+    (advisory, warning) = (open_ballot("advisory"), open_ballot("warning"))
+    _ = cast("cy", warning)
+    start(["QUORUM=1"])
+    expect cast("ann", advisory).text_at("status") == "carried" and public_level() == "advisory"
+    expect tally(shown(warning)) == "pending in round 1, 1 to 0"
+    expect cast("cy", warning).text_at("status") == "carried" and public_level() == "warning"
+  })
+}
+
+test "a raise outlasts moves both ways, even a raise to below where it was proposed from" {
+  with_short_quiet(() => {
+    _ = move_to("watch")
+    warning = open_ballot("warning")
+    was = cast("cy", warning).body
+    for level in ["normal", "advisory", "watch", "advisory"] {
+      _ = move_to(level)
+      expect shown(warning).body == was
+    }
+
+    _ = unrest(now())
+    expect tally(cast("bo", warning)) == "carried in round 1, 2 to 0"
   })
 }

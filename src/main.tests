@@ -53,6 +53,18 @@ test "when two downgrades get their last vote at once, only one carries" {
   })
 }
 
+test "when a downgrade and a raise get their last vote at once, the raise sets the level" {
+  with_server(() => {
+    _ = move_to("watch")
+    ids = [open_ballot("normal"), open_ballot("warning")]
+    for id in ids { _ = cast("ann", id) }
+    statuses =
+      simulate(only: [], () => tasks.map_index(2, i => cast(["bo", "cy"][i], ids[i]).status()))
+    expect statuses[1] == 200 and public_level() == "warning"
+    expect (statuses[0], shown(ids[0]).text_at("status")) is (200, "carried") | (409, "superseded")
+  })
+}
+
 test "when unrest races a downgrade's last vote, whichever is first wins outright" {
   lead = each(-1h, 1m)
   with_server(() => {
@@ -126,6 +138,21 @@ test "whatever fails, the level and its ballot agree, and a retried vote is save
 
     for name in ["ann", "bo"] { expect retryable(name, path, body).status() == 200 }
     expect public_level() == "watch" and person("olga").get(path).int_at("votes.size") == 2
+  })
+}
+
+test "whatever fails as a ballot carries, a higher raise is kept, and a lower one ends with it" {
+  with_server(() => {
+    (advisory, watch, warning) =
+      (open_ballot("advisory"), open_ballot("watch"), open_ballot("warning"))
+    was = cast("cy", warning).body
+    _ = cast("ann", watch)
+    reply = simulate(() => retryable("bo", "/ballots/{watch}/votes", `{"round":1,"in_favor":true}`))
+
+    seen = (public_level(), shown(advisory).text_at("status"))
+    if reply.end is :status(200) { expect seen.0 == "watch" }
+    expect seen == ("watch", "superseded") or seen == ("normal", "pending")
+    expect shown(warning).body == was
   })
 }
 
