@@ -7,6 +7,9 @@ in that version.
 
 data/three_reports.tar.gz is from before there were challenges. Olga filed A, B and C, unrest at
 09:30, 10:00 and 09:45 on 2027-01-05, and a ballot for normal is pending.
+
+data/superseded_raise.tar.gz is from before a raise could outlast another ballot. Cy proposed warning
+and voted for it, and it was superseded when Ann and Bo carried advisory.
 """
 import http.client
 import json
@@ -24,12 +27,14 @@ SETTINGS = {
 }
 
 
-def call(path, body=None, name="olga"):
+def call(path, body=None, name="olga", status=None):
     connection = http.client.HTTPConnection("127.0.0.1", int(os.environ["PORT"]), timeout=60)
     headers = {"authorization": f"Bearer {name}-example-token", "content-type": "application/json"}
     connection.request("POST" if body else "GET", path, body and json.dumps(body), headers)
-    answer = json.load(connection.getresponse())
+    reply = connection.getresponse()
+    answer = json.load(reply)
     connection.close()
+    assert status in (None, reply.status), answer
     return answer
 
 
@@ -82,6 +87,25 @@ def check_dismisses(environment):
         server.kill()
         server.wait()
 
+
+def check_stays_superseded(environment):
+    server = subprocess.Popen([os.environ["PROGRAM"]], env=environment, stdout=subprocess.PIPE)
+    try:
+        assert server.stdout.readline(), "the server didn't start"
+        warning, advisory = call("/ballots")["ballots"]
+        assert (warning["status"], advisory["status"]) == ("superseded", "carried")
+        refused = call(f"/ballots/{warning['id']}/votes", {"round": 1, "in_favor": True}, "bo", 409)
+        assert refused["error"] == "decided", refused
+
+        again = call("/ballots", {"level": "warning", "reason": "Ash plume"}, "bo", 201)
+        assert (again["status"], again["from_level"], again["votes"]) == ("pending", "advisory", [])
+        assert call("/ballots")["ballots"] == [again, warning, advisory]
+    finally:
+        server.kill()
+        server.wait()
+
+
+check_stays_superseded(unpack("superseded", "superseded_raise.tar.gz"))
 
 # The saved reports have to be in the quiet period whenever this runs.
 check_dismisses(unpack("reports", "three_reports.tar.gz") | {"QUIET_PERIOD": "100y"})

@@ -67,9 +67,9 @@ def propose(level, reason=LONGEST_TEXT):
     return f"/ballots/{ballot['id']}"
 
 
-def everyone_votes(ballot, round):
+def votes_in_favor(ballot, round, names=SCIENTISTS):
     body = {"round": round, "in_favor": True}
-    return at_once(lambda name: call(name, f"{ballot}/votes", body)[0], SCIENTISTS)
+    return at_once(lambda name: call(name, f"{ballot}/votes", body)[0], names)
 
 
 def report_unrest(hours_ago, description=LONGEST_TEXT):
@@ -78,18 +78,45 @@ def report_unrest(hours_ago, description=LONGEST_TEXT):
     return call("olga", "/evidence", body)[0]
 
 
+def fill_store():
+    """One observer files reports until not even the shortest fits. They're ahead of every vote."""
+    for description in [LONGEST_TEXT, "Ash"]:
+        refused_in_a_row = 0
+        for _ in range(50_000):
+            # A little memory may be freed after the first is refused.
+            status = report_unrest(-0.01, description)
+            refused_in_a_row = refused_in_a_row + 1 if status == 507 else 0
+            if refused_in_a_row == 30:
+                break
+        assert refused_in_a_row == 30
+
+
+create(DATA="side_by_side")
+server = start(DATA="side_by_side")
+try:
+    # Each raise is one vote short, and keeps every vote while the lower ones carry.
+    raises = {level: propose(level) for level in ["advisory", "watch", "warning"]}
+    for ballot in raises.values():
+        assert set(votes_in_favor(ballot, 1, SCIENTISTS[1:QUORUM])) == {200}
+    for level, ballot in raises.items():
+        assert votes_in_favor(ballot, 1, SCIENTISTS[:1]) == [200]
+        assert call("olga", "/level")[1]["level"] == level
+finally:
+    server.kill()
+    server.wait()
+
 create()
 server = start()
 try:
     # Exactly a quorum of the votes get in before the raise is decided.
-    statuses = everyone_votes(propose("warning"), round=1)
+    statuses = votes_in_favor(propose("warning"), round=1)
     assert sorted(statuses) == [200] * QUORUM + [409] * (len(SCIENTISTS) - QUORUM), statuses
 
     # A flood of late reports reopens a downgrade once, and blocks it.
     downgrade = propose("normal")
     assert call(SCIENTISTS[0], f"{downgrade}/votes", {"round": 1, "in_favor": True})[0] == 200
     assert set(at_once(report_unrest, range(1, REPORTS + 1))) == {201}
-    assert set(everyone_votes(downgrade, round=2)) == {200}
+    assert set(votes_in_favor(downgrade, round=2)) == {200}
 
     server.kill()
     server.wait()
@@ -109,14 +136,17 @@ finally:
 create(DATA="full")
 server = start(DATA="full", STET_MEMORY="80M", QUORUM="3")
 try:
-    # One observer fills the store, until not even the shortest report fits.
-    for description in [LONGEST_TEXT, "Ash"]:
-        assert any(report_unrest(1, description) == 507 for _ in range(50_000))
+    warning = propose("warning")
+    assert votes_in_favor(warning, 1, SCIENTISTS[:1]) == [200]
 
-    # The scientists can still raise the level.
-    ballot = propose("warning", reason="Ash plume")
-    for name in SCIENTISTS[:3]:
-        assert call(name, f"{ballot}/votes", {"round": 1, "in_favor": True})[0] == 200
+    # The scientists can still raise the level in a full store.
+    fill_store()
+    assert votes_in_favor(propose("watch", reason="Ash plume"), 1, SCIENTISTS[:3]) == [200] * 3
+    assert call("olga", "/level")[1]["level"] == "watch"
+
+    # So can a raise that has outlasted another.
+    fill_store()
+    assert votes_in_favor(warning, 1, SCIENTISTS[1:3]) == [200] * 2
     assert call("olga", "/level")[1]["level"] == "warning"
 finally:
     server.kill()
