@@ -299,6 +299,28 @@ test "a ballot can't carry along with another, or on a vote that isn't the calle
   expect as_bo(before, state => force(edit state, :warning, [])) == no_grounds
 }
 
+test "a raise outlasts a ballot for a lower level" {
+  rule = "a raise outlasts a ballot for a lower level"
+  (other, broken) = each((Level.warning, rule), (Level.advisory, ""))
+  var before = half_way(:normal)
+  before.propose("other", "ann", other, "tremor", noon)
+  expect as_bo(before, state => state.vote("b", "v2", yes("bo")) catch _ {}) == ""
+  expect as_bo(before, state => {
+    force(edit state, :normal, [yes("bo")])
+    _ = state.ballots.update("other", ballot => ballot.decide(:superseded, before.policy, noon))
+  }) == broken
+}
+
+// Ballot "b" is left pending here though the level has passed it, as no route leaves one.
+test "a ballot moves the level the way that it was proposed" {
+  (from, level) = each((Level.normal, Level.watch), (Level.watch, Level.normal))
+  var before = half_way(:advisory)
+  edit_ballot(edit before, ballot => ballot.proposal.from = from)
+  before.level = level
+  expect as_bo(before, state => force(edit state, :advisory, [yes("bo")]))
+    == "a ballot moves the level the way that it was proposed"
+}
+
 test "a withdrawal is the proposing scientist's, and has the time and the quorum" {
   (role, at, quorum, broken) = each(
     (access.scientist_role, noon, 2, ""),

@@ -137,6 +137,23 @@ pub State is saved_state.Stored {
 
     tx.guard_rule("a ballot is decided only on its grounds", has_grounds)
 
+    // A change that moves the level may not so much as edit a raise that's above the new one.
+    raises_are_kept = level == before.level
+      or ballots.all_old_rows(
+        before.ballots,
+        ballot => would_lower(ballot) or Int(ballot.proposal.to) <= Int(level),
+      )
+
+    kept_raises = tx.keeps_rule("a raise outlasts a ballot for a lower level", raises_are_kept)
+    proved require kept_raises
+
+    // The rules about unrest go by what was proposed, so a raise mustn't turn into a downgrade.
+    moves_as_proposed = level == before.level
+      or (set_by is some(id)
+        and ballots.get(id) is some(ballot)
+        and would_lower(ballot) == (Int(level) < Int(before.level)))
+    tx.guard_rule("a ballot moves the level the way that it was proposed", moves_as_proposed)
+
     // Challenges
 
     objections_are_fixed = challenges.all_changes(before.challenges, (_, was, now) => {
@@ -231,6 +248,7 @@ pub State is saved_state.Stored {
       proved require if before.is_valid() { has_quorum }
       proved require if before.is_valid() { was_quiet }
       proved require if before.is_valid() { has_grounds }
+      proved require if before.is_valid() { moves_as_proposed }
       proved require if before.is_valid() { dismissals_are_final }
       proved require if before.is_valid() { dismissals_have_quorum }
       proved require if before.is_valid() { challenges_have_grounds }
