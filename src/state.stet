@@ -84,8 +84,7 @@ pub fn State.adopt(edit self, policy: Policy) {
     invariant if (old self).has_current_ballots() {
       every other: Text {
         if @ballots.row(other) is some(ballot) and ballot.decision is none {
-          ballot.proposal.from == @level
-            and ballot.proposal.to != @level
+          leads_away(ballot.proposal, @level)
             and (pending[done..].has(other) or is_current(ballot, @level, policy))
         }
       }
@@ -214,6 +213,15 @@ pub fn State.vote(edit self, id: Str, vote_id: Str, vote: Vote) {
       and (not (old self).is_valid() or ballot.votes.all((name, _) => @policy.scientists.has(name)))
   }
 
+  // Every other raise that's above the level is just as it was, whatever this vote decided.
+  claim every other: Text {
+    if other != id
+        and (old @ballots).row(other) is some(raise)
+        and is_raise_above(raise.proposal, @level) {
+      identical(@ballots.row(other), some(raise))
+    }
+  }
+
   var ballot = @ballots.get(id) else fail Refusal.not_found
   ballot.cast(vote, @policy, @last_unrest)
   @ballots.put(id, ballot)
@@ -243,7 +251,7 @@ pub fn State.withdraw(edit self, id: Str, scientist: Str, now: Moment) {
 fn State.supersede_pending(edit self, now: Moment) {
   spec decision = Decision { outcome: :superseded, at: now, quorum: (old @policy).quorum }
   claim every id: Text {
-    is_closed((old @ballots).row(id), @ballots.row(id), decision)
+    is_closed((old @ballots).row(id), @ballots.row(id), decision, @level)
   }
 
   pending = @pending_ids()
@@ -252,7 +260,7 @@ fn State.supersede_pending(edit self, now: Moment) {
       if pending[done..].has(other) {
         identical(@ballots.row(other), (old @ballots).row(other))
       } else {
-        is_closed((old @ballots).row(other), @ballots.row(other), decision)
+        is_closed((old @ballots).row(other), @ballots.row(other), decision, @level)
       }
     }
 

@@ -28,9 +28,17 @@ spec fn State.has_current_ballots(self) -> Bool {
 // scientists.
 spec fn is_current(ballot: Ballot, level: Level, policy: Policy) -> Bool {
   ballot.decision is not none
-    or (ballot.proposal.from == level
-      and ballot.proposal.to != level
+    or (leads_away(ballot.proposal, level)
       and every name, _ in ballot.votes { policy.scientists.has(name) })
+}
+
+// A raise is still above the level, and a downgrade was proposed from that very level.
+spec fn leads_away(proposal: Proposal, level: Level) -> Bool {
+  is_raise_above(proposal, level) or (proposal.from == level and Int(proposal.to) < Int(level))
+}
+
+spec fn is_raise_above(proposal: Proposal, level: Level) -> Bool {
+  Int(proposal.to) >= Int(proposal.from) and Int(proposal.to) > Int(level)
 }
 
 // A pending challenge has only the votes of today's scientists. Its reports stand, and it's the
@@ -104,9 +112,11 @@ pub proof fn new_state_is_valid() {
   claim State {}.accounts_for_level() and State {}.accounts_for_unrest()
 }
 
-// Whether a row is as it was, except that a pending ballot has this decision.
-spec fn is_closed(was: Ballot?, now: Ballot?, decision: Decision) -> Bool {
+// Whether a row is as it was, except that a pending ballot has this decision unless it's a raise to
+// above this level.
+spec fn is_closed(was: Ballot?, now: Ballot?, decision: Decision, level: Level) -> Bool {
   ballot = was else return now is none
+  if is_raise_above(ballot.proposal, level) { return identical(now, was) }
   identical(now, some(Ballot { ..ballot, decision: ballot.decision else decision }))
 }
 
