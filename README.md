@@ -12,8 +12,9 @@ scientists propose a level and vote on it. The levels are `normal` (where it sta
   everyone has to vote again. It never alters a decided ballot.
 - **Any report of unrest** also starts a new round on each pending downgrade that has a vote,
   whenever the unrest happened.
-- **Competing proposals** run side by side, one for each level. The first to carry supersedes the
-  rest.
+- **Competing proposals** run side by side, one for each level. When one carries, each raise to a
+  higher level stays pending, with its votes. The rest are superseded: every downgrade, and any raise
+  that the level has now passed.
 - **A mistaken report can be challenged,** by a scientist or by the observer who filed it. A quorum
   in favor dismisses it for good, and it then no longer counts toward the quiet period. Evidence
   reopens a challenge just as it does a downgrade. A blocked ballot names its report in `blocked_by`.
@@ -107,6 +108,9 @@ ballots come in pages: pass `?limit=` (up to 200), and a page's `next` as `?from
 - A ballot is rejected only when a quorum is out of reach, superseded only when another carries,
   and withdrawn only by its proposer. So is a challenge, except that it's never superseded, and its
   proposer has to have the role that they opened it in.
+- When a ballot carries, each pending raise to a higher level stays exactly as it was, so none of its
+  votes is lost. No other ballot stays pending.
+- A ballot that was proposed as a raise never lowers the level, and a downgrade never raises it.
 - An observer challenges only their own reports, and a report is in one pending challenge at most.
 - Reports, proposals and challenges name their caller, who has the right role, and the time that they
   arrived. No report is dated more than five minutes ahead.
@@ -147,7 +151,8 @@ ballots come in pages: pass `?limit=` (up to 200), and a page's `next` as `?from
   an earlier version filed may have left votes on a pending downgrade, and those still count.
 
 **Checked at run time:** each change is also tested against the first list before it's saved. That
-test trusts the stored time of the last unrest, which only the proofs tie to the reports.
+test trusts the stored time of the last unrest, which only the proofs tie to the reports. That no
+ballot stays pending when it should be superseded is also left to the proofs.
 
 **Only tested:**
 - Which name and role a token has, and that someone without a token learns nothing of the evidence
@@ -158,8 +163,9 @@ test trusts the stored time of the last unrest, which only the proofs tie to the
   Also what a start says, its exit code, and that a first start which is cut short can be run again.
 - The JSON that comes in and goes out, including which report `blocked_by` names, and which refusal a
   challenge gets when several apply.
-- That the level can still be raised once reports have filled the memory, and that challenges can't
-  then be opened, voted on or withdrawn. Neither is tested on a full disk.
+- That the level can still be raised once reports have filled the memory, even by a raise that has
+  outlasted another ballot, and that challenges can't then be opened, voted on or withdrawn. Neither
+  is tested on a full disk.
 - What happens in races, crashes and disk faults.
 
 The state and the whole server are also compared with a plain model (src/model.tests), on generated
