@@ -104,7 +104,8 @@ ballots come in pages: pass `?limit=` (up to 200), and a page's `next` as `?from
 - New evidence leaves no pending ballot or challenge with a vote that it predates, and a new report
   of unrest leaves no vote at all on a pending downgrade or challenge. So no vote that was cast
   before that report counts toward lowering the level, or dismissing anything.
-- Nothing else reopens either. A report adds one round at most, which starts with no votes.
+- Nothing else reopens a ballot or a challenge. A report adds one round at most, which starts with no
+  votes.
 - A ballot is rejected only when a quorum is out of reach, superseded only when another carries,
   and withdrawn only by its proposer. So is a challenge, except that it's never superseded, and its
   proposer has to have the role that they opened it in.
@@ -117,38 +118,41 @@ ballots come in pages: pass `?limit=` (up to 200), and a page's `next` as `?from
 - Decided ballots and challenges, what was proposed and the record of votes are never edited or
   removed. Nor is a report, except to mark it as dismissed.
 
-**Proved** of the functions that the routes call, so that refusing everything wouldn't pass:
+**Proved** of the functions that do a request's work, or a start's. That a route does call its
+function, and what it replies, are only tested.
 - A duty scientist's vote in a pending ballot's current round is accepted and recorded. Only a
   missing quorum, or recent unrest before a downgrade, keeps a vote in favor from carrying it.
 - A vote leaves its ballot pending only if a quorum is still within reach.
-- Any other level can be proposed unless it has a pending ballot, and a proposer can withdraw a
-  pending ballot.
+- Any level but the current one can be proposed unless it has a pending ballot, and a proposer can
+  withdraw a pending ballot.
 - Filing evidence records it, and doesn't move the level.
 - A vote is recorded on no other ballot, and proposing or withdrawing casts none.
-- Standing reports that aren't being challenged can always be challenged by someone who may. That
-  casts no vote, and the proposer can withdraw the challenge while it's pending.
+- A standing report whose `challenged_by` is null can be challenged, by a scientist or its observer.
+  That it's null whenever no pending challenge names the report, as after a rejection, is only tested.
+- Opening a challenge casts no vote, and its proposer can withdraw it while it's pending.
 - A duty scientist's vote in a pending challenge's current round is accepted and recorded, and only a
   missing quorum keeps a vote in favor from carrying it. It leaves the challenge pending only if a
   quorum is within reach, and never changes the level, a ballot or another challenge.
 - The functions that vote, propose, challenge, withdraw and file evidence are each called by just
-  their own route. It passes the id and the fields of the parsed request unchanged. That it does make
-  the call, and what it replies, are only tested.
-- The function that opens a full store's reserve to a ballot never does so for a downgrade.
-- The view that `GET /level` is made from has the stored level.
+  their own route, which passes on the request's id and fields as they were parsed.
+- The function that opens a full store's reserve to a ballot never does so for a downgrade. That
+  nothing else opens it to a downgrade is neither proved nor tested.
+- The answer that's prepared for `GET /level` has the stored level.
 - Settings that are accepted have a quorum that the scientists can reach, and a quiet period above
-  zero. The change that a start makes stores that very quorum and quiet period.
-- The change that a start makes succeeds only on a store that already has scientists, or in a first
-  start, only on one that has none. The server doesn't serve until a change has succeeded, and never
-  serves with `FIRST_START=1`.
+  zero. A start saves that very quorum and quiet period.
+- An ordinary start saves its settings only in a store that already has scientists, and a first start
+  only in one that has none. Nothing is served until a save has succeeded, or with `FIRST_START=1`.
 
 **Where the proofs stop:**
-- They take the store library's word for what it does, and sign-in's for a caller's name and role.
+- They assume that the store library works, and that sign-in gives a caller's true name and role.
 - They count names, and not people.
 - They say nothing of a call that panics, which saves nothing.
-- A valid request can still be refused by the store, as when it's full.
-- Those about the level, dismissals, the outcomes and the votes that count follow the data from an empty store.
-  Nothing checks the rows that are already there when the server starts. In particular, unrest that
-  an earlier version filed may have left votes on a pending downgrade, and those still count.
+- A valid request can still be refused by the store, as when it's full. A report of unrest that's
+  refused blocks nothing and reopens nothing, so the level can still be lowered after it.
+- Those about the level, dismissals, outcomes and the votes that count assume that this version wrote
+  all of the data. Nothing checks the rows that are already there when the server starts. In
+  particular, unrest that an earlier version filed may have left votes on a pending downgrade, and
+  those still count.
 
 **Checked at run time:** each change is also tested against the first list before it's saved. That
 test trusts the stored time of the last unrest, which only the proofs tie to the reports. That no
@@ -165,7 +169,8 @@ ballot stays pending when it should be superseded is also left to the proofs.
   challenge gets when several apply.
 - That the level can still be raised once reports have filled the memory, even by a raise that has
   outlasted another ballot, and that challenges can't then be opened, voted on or withdrawn. Neither
-  is tested on a full disk.
+  is tested on a full disk. The raise is tested with a quorum of 3, and one that needs more than 64
+  voters is known to fail (REVIEWS.md).
 - What happens in races, crashes and disk faults.
 
 The state and the whole server are also compared with a plain model (src/model.tests), on generated
