@@ -43,3 +43,52 @@ Worst first. README.md or NOTES.md names each gap but the last two.
 
 A real full disk couldn't be tried. On a simulated one, which refuses every write, proposing a raise
 and voting on one both got 507.
+
+## 2027-01-06, a second review, of 9100dd8
+
+The code is the same, so the findings above still stand. Tried on the built server: failed starts
+with the runtime's own settings; names in other alphabets; a scientist going off duty with votes on
+130,000 challenges, or on 20,000 in a full store; repeated restarts of a full store, and raises with
+the longest reasons in one; withdrawals just short of a quorum; one key in both roles, or after a
+new round; evidence a microsecond either side of a vote; paging during writes; SIGTERM under load;
+and a linked data folder, also with a second server. Clock changes were tried in simulation.
+Both bugs are small, and take a mistake by the operator.
+
+### Bug: one name in two cases can make a quorum, if it has a Turkish ı or İ
+- **Input:** `SCIENTIST_TOKENS=Yılmaz:ann-0123456789abcdef,YILMAZ:bo-0123456789abcdef` and
+  `QUORUM=2`. Propose `warning`, and vote in favor with each token.
+- **Right answer:** the start exits with 2, as it does for "Yilmaz" and "YILMAZ". NOTES.md says that
+  the server won't start if two names differ only in case, and "YILMAZ" is "Yılmaz" in capitals.
+- **What it did:** it started, counted both votes, and set the level to `warning`. So it did for
+  "ipek" and "İPEK".
+
+### Bug: a start that's refused for a bad `STET_CORES` still drops votes
+- **Input:** with Ann, Bo and Cy and `QUORUM=2`, propose `warning`, have Cy vote in favor, and stop
+  the server. Start it with only Ann and Bo, and `STET_CORES=auto` (or `1.5`). It exits with 2, says
+  that the value is invalid, and serves nothing. Start with the first settings, and have Ann vote in
+  favor.
+- **Right answer:** Cy's vote still counts, and Ann's carries the raise, as when the bad setting is
+  `STET_MEMORY=lots`. README.md says that a start with a bad setting drops no vote.
+- **What it did:** the ballot had no votes, though Cy's was still in its record. Ann's left it
+  pending, and the level stayed `normal`.
+
+### For the owner to decide
+Worst first. Each follows from README.md or NOTES.md, except the last.
+1. **A proposer can hold off a raise alone.** Cy proposed `warning`, Ann voted for it, and Cy
+   withdrew it before Bo's vote, three times in a row. Ann's vote was lost each time, and her own
+   proposal got 409 `already_proposed` while Cy's was pending.
+2. **A clock that's over five minutes out turns real unrest away, and the level can then fall.**
+   Unrest from an observer whose clock was six minutes fast got 400 `in_future`, and the next vote
+   took `warning` to `normal`. The same happened to a true time with the server ten minutes slow.
+3. **Nothing stops a vote after the server's clock jumps.** With it 25 hours ahead and a quiet period
+   of 24, `warning` fell to `normal` just after unrest, and stayed there once the clock was put
+   right. With it two minutes back, a calm report from ten seconds before a vote reopened nothing.
+4. **An observer can hold off the dismissal of their own report.** Olga challenged a mistaken report
+   together with a true one. Ann's challenge of just the mistaken one got 409 `already_challenged`,
+   and Olga withdrew hers one vote short of a quorum.
+5. **Evidence of any age reopens a raise.** A report of no unrest from 1980 cleared the votes for
+   `warning`.
+6. **When memory is short, clients get two errors that README.md doesn't mention.** With
+   `STET_MEMORY=80M` over half used, retrying a 3,000-byte report with its key got 409
+   `already_done`, though the report was saved, once. With it full, a page of 200 long reports got
+   503, while the default page of 50 worked.
