@@ -1,11 +1,7 @@
 # Notes
 
 ## Open questions about the spec
-- **What happens to a raise when a ballot for a higher level carries first?** The ticket "Keep a raise
-  open when another ballot carries" keeps every raise pending, and lets it carry with no wait for
-  quiet. But once `warning` has carried, a ballot for `advisory` would lower the level, during unrest
-  and on votes from before it, against rules 3 and 4. So that raise is still superseded, and going
-  down to its level takes a new proposal, which is a downgrade. Is that what's wanted?
+None.
 
 ## Rules that must always hold
 1. The level never changes without a quorum of duty scientists in favor of that very level.
@@ -50,6 +46,7 @@
 - `from_level` is the level that a ballot was proposed from, which for a raise may no longer hold.
 - A raise that outlasts another ballot carries only with a vote in favor of its own, even if a restart
   has lowered the quorum to the votes that it has.
+- A raise that the level has passed is superseded, and going down to its level takes a new proposal.
 - A downgrade is superseded even if the one that carried went lower, so that it would now be a raise.
 - Late evidence reopens a raise too, even if it's of unrest. So in a busy crisis, scientists have to
   reach a quorum between two late reports.
