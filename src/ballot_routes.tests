@@ -1,7 +1,7 @@
 import server/scenarios { anonymous, day, start, wait }
 import ./observatory {
-  cast, evidence_body, move_to, now, open_ballot, public_level, report, person, propose, refusal,
-  shown, tally, tokens, with_server,
+  arrival, cast, evidence_body, move_to, now, open_ballot, public_level, report, person, propose,
+  refusal, shown, tally, tokens, with_server,
 }
 
 with scenarios
@@ -223,6 +223,37 @@ test "unrest that's dated ahead voids the votes before it was filed, and not tho
     _ = cast("ann", id, round: 2)
     wait(62m)
     expect tally(cast("bo", id, round: 2)) == "carried in round 2, 2 to 0"
+  })
+}
+
+test "unrest from a clock that's six minutes fast stops a downgrade, and leaves a raise alone" {
+  with_server(() => {
+    start(["QUIET_PERIOD=1h"])
+    _ = move_to("watch")
+    (normal, warning) = (open_ballot("normal"), open_ballot("warning"))
+    for id in [normal, warning] { _ = cast("ann", id) }
+
+    wait(5m)
+    arrived_at = arrival()
+    filed = report(arrived_at + 6m, unrest: true)
+    expect filed.status() == 201
+    for field in ["observed_at", "reported_at"] { expect filed.text_at(field) == "{arrived_at}" }
+    expect tally(shown(warning)) == "pending in round 1, 1 to 0"
+
+    reopened = shown(normal)
+    expect tally(reopened) == "pending in round 2, 0 to 0"
+    expect reopened.text_at("blocked_until") == "{arrived_at + 1h}"
+    for field in ["reopened_by", "blocked_by"] {
+      expect reopened.text_at(field) == filed.text_at("id")
+    }
+
+    wait(5m)
+    for name in ["ann", "bo"] {
+      expect cast(name, normal, round: 2).text_at("status") == "pending"
+    }
+
+    wait(55m)
+    expect tally(cast("bo", normal, round: 2)) == "carried in round 2, 2 to 0"
   })
 }
 

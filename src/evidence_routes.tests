@@ -1,5 +1,5 @@
-import server/scenarios { anonymous, day, power_loss, start }
-import ./observatory { evidence_body, now, person, refusal, report, with_server }
+import server/scenarios { anonymous, day, power_loss, start, wait }
+import ./observatory { arrival, evidence_body, now, person, refusal, report, with_server }
 
 with scenarios
 
@@ -24,10 +24,37 @@ test "only an observer files evidence" {
   })
 }
 
-test "a report may be dated by a fast clock, but not in the future" {
+test "a report keeps a time that's up to five minutes ahead" {
+  unrest = each(true, false)
   with_server(() => {
-    expect report(now() + 5m, unrest: true).status() == 201
-    expect refusal(report(now() + 6m, unrest: true)) == "400 in_future"
+    observed_at = arrival() + 5m
+    filed = report(observed_at, unrest)
+    expect filed.status() == 201 and filed.text_at("observed_at") == "{observed_at}"
+  })
+}
+
+test "a report of no unrest can't be dated further ahead" {
+  lead = each(5m + 1us, 6m, day * 365)
+  with_server(() => {
+    expect refusal(report(arrival() + lead, unrest: false)) == "400 in_future"
+    expect person("ann").get("/evidence").int_at("evidence.size") == 0
+  })
+}
+
+test "unrest that's dated further ahead is filed as having happened when it arrived" {
+  with_server(() => {
+    for time in ["{arrival() + 5m + 1us}", "{now() + day * 365}", "9999-12-31T23:59:59-23:59"] {
+      arrived_at = "{arrival()}"
+      body = evidence_body(arrival(), unrest: true).replace(arrived_at, time)
+      filed = person("olga").post("/evidence", body)
+      expect filed.status() == 201
+      for field in ["observed_at", "reported_at"] { expect filed.text_at(field) == arrived_at }
+
+      wait(10m)
+      start([])
+      expect person("ann").get("/evidence/{filed.text_at("id")}").body == filed.body
+      expect person("ann").get("/policy").text_at("last_unrest") == arrived_at
+    }
   })
 }
 
