@@ -36,6 +36,7 @@ None.
 16. A vote to raise the level is never lost because a ballot for a lower level carried first. The raise
     stays pending just as it was, with its id, its round and its votes for and against.
 17. A ballot that was proposed as a raise never lowers the level, and a downgrade never raises it.
+18. A report of unrest is never refused for being dated ahead.
 
 ## Other rules
 - Proposing a level isn't a vote for it. A proposal may skip levels, but can't be for the current one.
@@ -60,9 +61,8 @@ None.
   exactly one quiet period ago no longer blocks.
 - A vote for any round but the current one gets 409 `wrong_round`. A reopened ballot names the
   evidence in `reopened_by`.
-- `observed_at` needs a time zone. It may be any time since the year 0, or up to five minutes ahead,
-  to allow for a fast clock. A report can't be edited. If it was dismissed by mistake, an observer
-  files it again, and that counts like any new report.
+- `observed_at` needs a time zone, and can't be before the year 0. A report can't be edited. If it was
+  dismissed by mistake, an observer files it again, and that counts like any new report.
 - A description or a reason is 1 to 4,000 bytes, and not blank.
 - There's no quota, since one could turn away real unrest. The record only grows, and it's in memory,
   so one token can fill it (about 40,000 of the longest reports for each 256 MB). Everyone's reports

@@ -12,6 +12,9 @@ scientists propose a level and vote on it. The levels are `normal` (where it sta
   everyone has to vote again. It never alters a decided ballot.
 - **Any report of unrest** also starts a new round on each pending downgrade that has a vote,
   whenever the unrest happened.
+- **A report may be dated up to five minutes ahead,** to allow for a fast clock. Unrest that's dated
+  further ahead is filed as having happened when it arrived, and the observer's time isn't kept. A
+  report of no unrest that far ahead gets 400 `in_future`.
 - **Competing proposals** run side by side, one for each level. When one carries, each raise to a
   higher level stays pending, with its votes. The rest are superseded: every downgrade, and any raise
   that the level has now passed.
@@ -125,7 +128,9 @@ function, and what it replies, are only tested.
 - A vote leaves its ballot pending only if a quorum is still within reach.
 - Any level but the current one can be proposed unless it has a pending ballot, and a proposer can
   withdraw a pending ballot.
-- Filing evidence records it, and doesn't move the level.
+- Filing evidence records it, and doesn't move the level. An observer's report of unrest is filed
+  however far ahead it's dated. A report keeps its own time unless that's over five minutes ahead,
+  and then unrest gets the time that it arrived.
 - A vote is recorded on no other ballot, and proposing or withdrawing casts none.
 - A standing report whose `challenged_by` is null can be challenged, by a scientist or its observer.
   That it's null whenever no pending challenge names the report, as after a rejection, is only tested.

@@ -1,7 +1,8 @@
+import time
 import server/scenarios { anonymous, day, start, wait }
 import ./observatory {
-  arrival, cast, evidence_body, move_to, now, open_ballot, public_level, report, person, propose,
-  refusal, shown, tally, tokens, with_server,
+  cast, evidence_body, move_to, now, open_ballot, public_level, report, person, propose, refusal,
+  shown, tally, tokens, with_server,
 }
 
 with scenarios
@@ -234,10 +235,10 @@ test "unrest from a clock that's six minutes fast stops a downgrade, and leaves 
     for id in [normal, warning] { _ = cast("ann", id) }
 
     wait(5m)
-    arrived_at = arrival()
-    filed = report(arrived_at + 6m, unrest: true)
-    expect filed.status() == 201
-    for field in ["observed_at", "reported_at"] { expect filed.text_at(field) == "{arrived_at}" }
+    filed = report(now() + 6m, unrest: true)
+    expect filed.status() == 201 and filed.is_time_near("reported_at", 0s)
+    arrived_at = time.parse(filed.text_at("reported_at")) else panic("that's a time")
+    expect filed.text_at("observed_at") == "{arrived_at}"
     expect tally(shown(warning)) == "pending in round 1, 1 to 0"
 
     reopened = shown(normal)

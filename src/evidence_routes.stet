@@ -9,7 +9,7 @@ import ./prose { Prose }
 import ./state { database, Evidence, State }
 
 // An observer's clock may be a little fast. A date that's further ahead is a mistake, and unrest
-// with such a date would block every downgrade until then.
+// that kept such a date would block every downgrade until then.
 const max_clock_lead = 5m
 
 // An offset can put a time before the year 0, which we couldn't send back as RFC 3339.
@@ -51,11 +51,26 @@ fn view(state: State, id: Str, report: Evidence) -> EvidenceView {
 type ObservedAt = Moment where it >= start_of_year_0, "is before the year 0"
 data NewEvidence is Json { description: Prose, unrest: Bool, observed_at: ObservedAt }
 
+// Returns the time to file a report under. Unrest with a mistaken date is still unrest, and turning
+// it away would let the level fall.
+pub fn time_to_file(given: Moment, is_unrest: Bool, now: Moment) -> Moment {
+  claim succeeds == (is_unrest or given <= now + 5m)
+
+  if given <= now + max_clock_lead { return given }
+  if is_unrest { return now }
+  fail error.with_field(error.bad_request("is in the future", code: "in_future"), "observed_at")
+}
+
 fn file(observer: Observer, request: Request, new: NewEvidence) -> Response {
   claim before State.file_evidence(_, _, report) {
     report.description == new.description
       and report.is_unrest == new.unrest
-      and report.observed_at == new.observed_at
+      and report.observed_at
+        == if new.observed_at <= report.reported_at + 5m {
+          new.observed_at
+        } else {
+          report.reported_at
+        }
   }
 
   database.write(request, observer.caller, (state, tx) => {
@@ -65,16 +80,12 @@ fn file(observer: Observer, request: Request, new: NewEvidence) -> Response {
       succeeds and state.last_unrest is some(last) and last >= min(new.observed_at, tx.now)
     }
 
-    if new.observed_at > tx.now + max_clock_lead {
-      fail error.with_field(error.bad_request("is in the future", code: "in_future"), "observed_at")
-    }
-
     id = tx.new_id()
     report = Evidence {
       observer: access.observer_of(tx),
       description: new.description,
       is_unrest: new.unrest,
-      observed_at: new.observed_at,
+      observed_at: time_to_file(new.observed_at, new.unrest, tx.now),
       reported_at: tx.now,
     }
 

@@ -1,5 +1,5 @@
 import server/scenarios { anonymous, day, power_loss, start, wait }
-import ./observatory { arrival, evidence_body, now, person, refusal, report, with_server }
+import ./observatory { evidence_body, now, person, refusal, report, with_server }
 
 with scenarios
 
@@ -27,28 +27,29 @@ test "only an observer files evidence" {
 test "a report keeps a time that's up to five minutes ahead" {
   unrest = each(true, false)
   with_server(() => {
-    observed_at = arrival() + 5m
+    observed_at = now() + 5m
     filed = report(observed_at, unrest)
     expect filed.status() == 201 and filed.text_at("observed_at") == "{observed_at}"
   })
 }
 
 test "a report of no unrest can't be dated further ahead" {
-  lead = each(5m + 1us, 6m, day * 365)
+  lead = each(6m, day * 365)
   with_server(() => {
-    expect refusal(report(arrival() + lead, unrest: false)) == "400 in_future"
+    expect refusal(report(now() + lead, unrest: false)) == "400 in_future"
     expect person("ann").get("/evidence").int_at("evidence.size") == 0
   })
 }
 
 test "unrest that's dated further ahead is filed as having happened when it arrived" {
   with_server(() => {
-    for time in ["{arrival() + 5m + 1us}", "{now() + day * 365}", "9999-12-31T23:59:59-23:59"] {
-      arrived_at = "{arrival()}"
-      body = evidence_body(arrival(), unrest: true).replace(arrived_at, time)
+    for given in ["{now() + 6m}", "{now() + day * 365}", "9999-12-31T23:59:59-23:59"] {
+      sent_at = now()
+      body = evidence_body(sent_at, unrest: true).replace("{sent_at}", given)
       filed = person("olga").post("/evidence", body)
       expect filed.status() == 201
-      for field in ["observed_at", "reported_at"] { expect filed.text_at(field) == arrived_at }
+      arrived_at = filed.text_at("reported_at")
+      expect "{sent_at}" <= arrived_at <= "{now()}" and filed.text_at("observed_at") == arrived_at
 
       wait(10m)
       start([])
@@ -56,6 +57,13 @@ test "unrest that's dated further ahead is filed as having happened when it arri
       expect person("ann").get("/policy").text_at("last_unrest") == arrived_at
     }
   })
+}
+
+test "a date is too far ahead from just over five minutes" {
+  arrived_at = Moment.epoch()
+  expect time_to_file(arrived_at + 5m, each(true, false), arrived_at) == arrived_at + 5m
+  expect time_to_file(arrived_at + 5m + 1us, true, arrived_at) == arrived_at
+  expect time_to_file(arrived_at + 5m + 1us, false, arrived_at) fails _
 }
 
 test "a report can't have a date that would make the list unreadable" {

@@ -8,7 +8,7 @@ pub const levels: List<Text> = ["normal", "advisory", "watch", "warning"]
 pub type Who = Int where 0 <= it < 4
 pub type Rank = Int where 0 <= it < 4
 pub type Minutes = Int where 0 <= it <= 4
-pub type Lead = Int where -4 <= it <= 5  // How many minutes ahead a report is dated.
+pub type Lead = Int where -4 <= it <= 7  // How many minutes ahead a report is dated.
 pub type Slip = Int where -2 <= it <= 1  // How far a vote's round is from the current one.
 pub type Group = Int where 1 <= it < 16  // A bit for each name.
 pub type OneToFour = Int where 1 <= it <= 4
@@ -181,7 +181,10 @@ pub fn Model.apply(edit self, step: Step) -> Bool {
   match step {
     :pass(minutes) => @minute += minutes
     :restart(settings) => @restart(settings)
-    :report(lead, is_unrest) => @report(@minute + lead, is_unrest)
+    :report(lead, is_unrest) => {
+      if lead > 5 and not is_unrest { return false }
+      @report(if lead > 5 { @minute } else { @minute + lead }, is_unrest)
+    }
     :propose(who, rank) => {
       if not @settings.has(who) or rank == @rank or @pending(rank) is not none { return false }
       @ballots.push(PlainBallot { rank, is_raise: rank > @rank, proposer: who })

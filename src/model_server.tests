@@ -40,8 +40,11 @@ fn send(edit ids: Ids, plain: Model, step: Step) -> Bool {
   match step {
     :pass(minutes) => wait(1m * minutes)
     :restart(settings) => start_with(settings)
-    :report(lead, is_unrest) =>
-      return keep_id(edit ids.reports, report(now() + 1m * lead, is_unrest))
+    :report(lead, is_unrest) => {
+      reply = report(now() + 1m * lead, is_unrest)
+      if reply.status() == 400 and reply.text_at("error") == "in_future" { return false }
+      return keep_id(edit ids.reports, reply)
+    }
     :propose(who, rank) => return keep_id(edit ids.ballots, propose(names[who], levels[rank]))
     :vote(who, rank, is_in_favor, slip) => {
       at = plain.latest(rank) else return false

@@ -1,6 +1,7 @@
 // Compares the state with the plain model, under any settings.
 import ./access { Role }
 import ./challenge { Objection, ReportIds }
+import ./evidence_routes
 import ./model { Caller, Model, Move, Settings, Step, Summary, levels, members, names }
 import ./motion { Motion, Proposed, Vote }
 import ./policy { Level, Policy }
@@ -32,7 +33,9 @@ fn apply(edit state: State, plain: Model, step: Step) -> Bool {
       observer: "olga",
       description: "ash",
       is_unrest,
-      observed_at: now + 1m * lead,
+      observed_at: evidence_routes.time_to_file(now + 1m * lead, is_unrest, now) catch _ {
+        return false
+      },
       reported_at: now,
     })
     :propose(who, rank) => {

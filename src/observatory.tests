@@ -35,9 +35,6 @@ pub fn person(name: Str) -> TestClient {
 
 pub fn now() -> Moment { Moment.from_ms(checkpoint().at) }
 
-// When a request that's sent now reaches the server.
-pub fn arrival() -> Moment { now() + 1ms }
-
 pub fn evidence_body(observed_at: Moment, unrest: Bool, description: Str = "steam") -> Text {
   json.object()
     .put("description", description)
