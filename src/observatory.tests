@@ -63,6 +63,8 @@ pub fn cast(name: Str, id: Str, in_favor: Bool = true, round: Int = 1) -> Reply 
   )
 }
 
+pub fn withdraw(name: Str, id: Str) -> Reply { person(name).post("/ballots/{id}/withdraw", "") }
+
 // Proposes a level and carries it, and returns the ballot's id.
 pub fn move_to(level: Str) -> Text {
   id = open_ballot(level)

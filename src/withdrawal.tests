@@ -1,0 +1,64 @@
+// When a proposer may withdraw something that others have voted on.
+import tasks
+import server/scenarios { start }
+import ./observatory {
+  cast, cast_on_challenge, challenge, move_to, now, propose, public_level, refusal, report, shown,
+  tally, tokens, unrest, with_server, withdraw, withdraw_challenge,
+}
+
+with scenarios
+
+test "a proposer can't take away another scientist's vote for a raise" {
+  with_server(() => {
+    id = propose("cy", "warning").text_at("id")
+    was = cast("ann", id).body
+    expect refusal(withdraw("bo", id)) == "403 not_the_proposer"
+    expect refusal(withdraw("cy", id)) == "409 has_support" and shown(id).body == was
+
+    _ = cast("cy", id, in_favor: false)
+    expect refusal(withdraw("cy", id)) == "409 has_support"
+    expect tally(cast("bo", id)) == "carried in round 1, 2 to 1" and public_level() == "warning"
+    expect refusal(withdraw("cy", id)) == "409 decided"
+  })
+}
+
+type NoSupport = own_vote | changed_mind | reopened | off_duty
+
+test "a raise can be withdrawn if nobody else's vote in favor counts on it" {
+  why = each(NoSupport.all)
+  with_server(() => {
+    id = propose("cy", "warning").text_at("id")
+    _ = cast(if why == :own_vote { "cy" } else { "ann" }, id)
+    match why {
+      :own_vote => {}
+      :changed_mind => _ = cast("ann", id, in_favor: false)
+      :reopened => _ = report(now() - 1h, unrest: false)
+      :off_duty => start(["SCIENTIST_TOKENS={tokens(["bo", "cy"])}"])
+    }
+
+    expect withdraw("cy", id).text_at("status") == "withdrawn"
+  })
+}
+
+test "a downgrade or a challenge can be withdrawn though others are in favor" {
+  with_server(() => {
+    _ = move_to("watch")
+    doubt = challenge("cy", [unrest(now())]).text_at("id")
+    downgrade = propose("cy", "normal").text_at("id")
+    _ = cast_on_challenge("ann", doubt)
+    _ = cast("ann", downgrade)
+    expect tally(withdraw_challenge("cy", doubt)) == "withdrawn in round 1, 1 to 0"
+    expect tally(withdraw("cy", downgrade)) == "withdrawn in round 1, 1 to 0"
+  })
+}
+
+test "when a withdrawal races a vote for a raise, a vote that's accepted still counts" {
+  with_server(() => {
+    id = propose("cy", "warning").text_at("id")
+    (voted, withdrawn) =
+      simulate(only: [], () => tasks.all(() => cast("ann", id), () => withdraw("cy", id)))
+    seen = (voted.status(), withdrawn.status(), tally(shown(id)))
+    expect seen == (200, 409, "pending in round 1, 1 to 0")
+      or seen == (409, 200, "withdrawn in round 1, 0 to 0")
+  })
+}
