@@ -37,6 +37,7 @@ None.
     stays pending just as it was, with its id, its round and its votes for and against.
 17. A ballot that was proposed as a raise never lowers the level, and a downgrade never raises it.
 18. A report of unrest is never refused for being dated ahead.
+19. No scientist can cancel another's vote for a raise by withdrawing it.
 
 ## Other rules
 - Proposing a level isn't a vote for it. A proposal may skip levels, but can't be for the current one.

@@ -337,6 +337,16 @@ test "a withdrawal is the proposing scientist's, and has the time and the quorum
   ) == broken
 }
 
+test "a withdrawal cancels nobody else's vote for a raise" {
+  (to, is_in_favor) = (each(Level.normal, Level.warning), each(true, false))
+  var before = half_way(to)
+  vote = Vote { ..yes("bo"), is_in_favor }
+  stuff(edit before, vote, vote)
+  rule = "a withdrawal cancels nobody else's vote for a raise"
+  expect broken_rule(before, "ann", access.scientist_role, state => close(edit state, :withdrawn))
+    == if to == :warning and is_in_favor { rule } else { "" }
+}
+
 test "the ballot that set the level changes only with the level" {
   expect as_bo(half_way(:warning), state => state.set_by = "b")
     == "the level changes only with a quorum"

@@ -147,6 +147,17 @@ pub State is saved_state.Stored {
     kept_raises = tx.keeps_rule("a raise outlasts a ballot for a lower level", raises_are_kept)
     proved require kept_raises
 
+    support_is_kept = ballots.all_changes(before.ballots, (_, was, now) => {
+      now?.decision?.outcome != :withdrawn
+        or was is not some(ballot)
+        or would_lower(ballot)
+        or ballot.votes.all((name, vote) => name == tx.user_id or not vote.is_in_favor)
+    })
+
+    kept_support =
+      tx.keeps_rule("a withdrawal cancels nobody else's vote for a raise", support_is_kept)
+    proved require kept_support
+
     // The rules about unrest go by what was proposed, so a raise mustn't turn into a downgrade.
     moves_as_proposed = level == before.level
       or (set_by is some(id)
