@@ -45,6 +45,9 @@ None.
 - Votes against are no veto. A ballot is rejected only when so many are against it that the other
   scientists can't make a quorum. The same level can then be proposed again.
 - A pending ballot doesn't expire.
+- A withdrawal gets 409 `has_support` only if it has none of 404 `not_found`, 403 `not_the_proposer`
+  and 409 `decided`. The proposer's own vote, votes against and votes that no longer count aren't
+  support, and no vote keeps a pending downgrade or challenge from being withdrawn.
 - `from_level` is the level that a ballot was proposed from, which for a raise may no longer hold.
 - A raise that outlasts another ballot carries only with a vote in favor of its own, even if a restart
   has lowered the quorum to the votes that it has.

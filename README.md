@@ -4,7 +4,8 @@ An HTTP service that sets a volcano's public alert level. Observers file evidenc
 scientists propose a level and vote on it. The levels are `normal` (where it starts), `advisory`,
 `watch` and `warning`.
 
-- **A raise** carries with the vote that makes a quorum in favor.
+- **A raise** carries with the vote that makes a quorum in favor. While another scientist's vote in
+  favor counts on it, its proposer can't withdraw it, and gets 409 `has_support`.
 - **A downgrade** also needs the quiet period that ends at that moment to be free of unrest. Until
   then it stays pending and shows `blocked_until`. After that, one more vote in favor carries it,
   even a repeated one.
@@ -67,7 +68,7 @@ In another terminal, report unrest and raise the level:
 | `GET /ballots`, `/ballots/pending`, `/ballots/:id` | any token | Ballots, with the votes that count |
 | `POST /ballots/:id/votes` | scientist | Votes, with `in_favor` and the ballot's `round` |
 | `GET /ballots/:id/votes` | any token | Every vote cast, including those that no longer count |
-| `POST /ballots/:id/withdraw` | its proposer | Ends a pending ballot |
+| `POST /ballots/:id/withdraw` | its proposer | Ends a pending ballot, unless it's a raise that another scientist is for |
 | `POST /challenges` | scientist, or the reports' observer | Challenges `evidence`, a list of 1 to 200 report ids, with a `reason` |
 | `GET /challenges`, `/challenges/pending`, `/challenges/:id` | any token | Challenges, with the votes that count |
 | `POST /challenges/:id/votes` | scientist | Votes, as on a ballot |
@@ -112,6 +113,7 @@ ballots come in pages: pass `?limit=` (up to 200), and a page's `next` as `?from
 - A ballot is rejected only when a quorum is out of reach, superseded only when another carries,
   and withdrawn only by its proposer. So is a challenge, except that it's never superseded, and its
   proposer has to have the role that they opened it in.
+- A raise is never withdrawn while another scientist's vote in favor counts on it.
 - When a ballot carries, each pending raise to a higher level stays exactly as it was, so none of its
   votes is lost. No other ballot stays pending.
 - A ballot that was proposed as a raise never lowers the level, and a downgrade never raises it.
@@ -127,7 +129,7 @@ function, and what it replies, are only tested.
   missing quorum, or recent unrest before a downgrade, keeps a vote in favor from carrying it.
 - A vote leaves its ballot pending only if a quorum is still within reach.
 - Any level but the current one can be proposed unless it has a pending ballot, and a proposer can
-  withdraw a pending ballot.
+  withdraw a pending ballot unless it's a raise with another scientist's vote in favor.
 - Filing evidence records it, and doesn't move the level. An observer's report of unrest is filed
   however far ahead it's dated. A report keeps its own time unless that's over five minutes ahead,
   and then unrest gets the time that it arrived.

@@ -310,7 +310,7 @@ test "only its proposer withdraws a ballot, and only while it's pending" {
   with_server(() => {
     id = open_ballot("watch")
     path = "/ballots/{id}/withdraw"
-    _ = cast("bo", id)
+    _ = cast("ann", id)
     expect refusal(person("bo").post(path, "")) == "403 not_the_proposer"
     expect person("ann").post(path, "").text_at("status") == "withdrawn"
     expect refusal(cast("cy", id)) == "409 decided" and public_level() == "normal"

@@ -197,6 +197,8 @@ pub fn Model.apply(edit self, step: Step) -> Bool {
     :withdraw(who, rank) => {
       at = @pending(rank) else return false
       if not @settings.has(who) or @ballots[at].proposer != who { return false }
+      has_support = @ballots[at].poll.counted().any(vote => vote.who != who and vote.is_in_favor)
+      if @ballots[at].is_raise and has_support { return false }
       @ballots[at].poll.status = "withdrawn"
     }
     :challenge(proposer, picked) => {

@@ -13,6 +13,7 @@ pub table Refusal    | status: u16 {
   already_challenged | 409
   decided            | 409
   wrong_round        | 409
+  has_support        | 409
 }
 
 table message(refusal: Refusal, about: Literal) -> error.Sentence {
@@ -27,6 +28,7 @@ table message(refusal: Refusal, about: Literal) -> error.Sentence {
   :already_challenged | _ => "One of the reports is in a pending challenge."
   :decided            | _ => "The {about} has been decided."
   :wrong_round        | _ => "The {about} is in another round. Read it and its evidence, and vote again."
+  :has_support        | _ => "Another scientist is in favor of this raise, so it can't be withdrawn."
 }
 
 pub fn Refusal.to_error(self, about: Literal = "ballot") -> error.Error {

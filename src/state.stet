@@ -237,13 +237,19 @@ pub fn State.withdraw(edit self, id: Str, scientist: Str, now: Moment) {
   claim succeeds
     == ((old @ballots).row(id) is some(ballot)
       and ballot.decision is none
-      and ballot.proposal.proposer == scientist)
+      and ballot.proposal.proposer == scientist
+      and (would_lower(ballot)
+        or every name, vote in ballot.votes { name == scientist or not vote.is_in_favor }))
   claim if succeeds { @ballots.row(id)?.decision?.outcome == :withdrawn }
   claim if succeeds { @ballots.differs_only_at(old @ballots, id) }
   claim identical(@votes, old @votes)
 
   var ballot = @ballots.get(id) else fail Refusal.not_found
   ballot.withdraw(scientist == ballot.proposal.proposer, @policy, now)
+
+  // This comes after the refusals that any motion has. So far, only a copy has been withdrawn.
+  has_support = ballot.votes.any((name, vote) => name != scientist and vote.is_in_favor)
+  if has_support and not ballot.proposal.is_downgrade() { fail Refusal.has_support }
   @ballots.put(id, ballot)
 }
 
