@@ -1,8 +1,9 @@
+import json
 import system { FakeEnv }
 import time
-import server/scenarios { kill, listen_at, run_command, start }
+import server/scenarios { kill, listen_at, run_command, start, start_command }
 import ./main
-import ./observatory { cast, open_ballot, shown, tokens, usual_settings, with_server }
+import ./observatory { cast, open_ballot, person, shown, tokens, usual_settings, with_server }
 
 test "the server won't start with a setting that would weaken a rule" with scenarios {
   (setting, complaint) = each(
@@ -23,6 +24,36 @@ test "the server won't start with a setting that would weaken a rule" with scena
   scenarios.run(main.main, autostart: false, settings: usual_settings() + [setting], () => {
     ended = run_command("")
     expect ended.exit_code == 2 and ended.stderr.contains(complaint)
+  })
+}
+
+fn only_scientists(first: Str, second: Str) -> Text {
+  "SCIENTIST_TOKENS={first}:first-0123456789ab,{second}:second-0123456789ab"
+}
+
+test "the server won't start with one name that's written in two ways" with scenarios {
+  (first, second) = each(
+    ("J. Lee", "J.Lee"),
+    ("山田 太郎", "山田太郎"),
+    ("ann lee", "annlee"),
+    ("Yılmaz", "YILMAZ"),
+    ("Yılmaz", "Yilmaz"),
+    ("Yilmaz", "YILMAZ"),
+    ("ipek", "İPEK"),
+  )
+
+  with_server(() => {
+    kill()
+    server = start_command("'{only_scientists(first, second)}'")
+    expect server.wait_for_exit(10s) == 2 and server.stderr().contains("in two ways")
+  })
+}
+
+test "two people's names are accepted, and shown as they were given" with scenarios {
+  (first, second) = each(("Jose", "José"), ("J. Lee", "J. Li"), ("Yılmaz", "İpek Kaya"))
+  with_server(() => {
+    start([only_scientists(first, second)])
+    expect person("olga").get("/policy").json_at("scientists") == json.encode([first, second])
   })
 }
 
@@ -74,7 +105,16 @@ test "a name that reads the same never counts as a second scientist" (disguises:
 }
 
 test "scientists may have similar names" with Env = environment() {
-  names: List<Text> = ["jose", "josé", "ann lee", "annlee", "علی\u{200c}رضا", "علی", "佐藤", "左藤"]
+  names: List<Text> = [
+    "jose",
+    "josé",
+    "ann lee",
+    "anne lee",
+    "علی\u{200c}رضا",
+    "علی",
+    "佐藤",
+    "左藤",
+  ]
   expect read_policy(names).scientists == Set.of(names)
 }
 
