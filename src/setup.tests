@@ -104,6 +104,47 @@ test "a name that reads the same never counts as a second scientist" (disguises:
   expect read_policy([name, twin]) fails _
 }
 
+// Each row is the ways to write one letter.
+const letters: List<List<Text>> = [
+  ["i", "I", "ı", "İ", "I\u{307}", "ｉ"],
+  ["í", "Í", "ı\u{301}", "İ\u{301}"],
+  ["ị", "Ị", "ı\u{323}", "İ\u{323}"],
+  ["e", "E", "ｅ"],
+  ["é", "É", "e\u{301}"],
+  ["ė", "Ė", "e\u{307}"],
+  ["σ", "ς", "Σ"],
+  ["ß", "ss", "SS", "s s"],
+  ["山"],
+  [".", "．"],
+]
+
+const gaps: List<Text> = ["", " ", "  ", "\t", "\u{a0}", "\u{3000}", "\u{200b}"]
+
+data Style { form: u8, gap: u8 }
+data Piece { letter: u8, styles: [Style; 2] }
+
+fn write(letter: u8, style: Style) -> Text {
+  forms = letters[Int(letter) % letters.size]
+  gaps[Int(style.gap) % gaps.size] + forms[Int(style.form) % forms.size]
+}
+
+test "two names are one scientist just when they have the same letters" (
+  shared: List<Piece>,
+  last_styles: [Style; 2],
+  last_letters: [u8; 2],
+) with Env = environment() {
+  twins =
+    List.filled_by(2, at => shared.map(piece => write(piece.letter, piece.styles[at])).join(""))
+  expect read_policy(twins) fails _
+
+  names = List.filled_by(2, at => twins[at] + write(last_letters[at], last_styles[at]))
+  if Int(last_letters[0]) % letters.size == Int(last_letters[1]) % letters.size {
+    expect read_policy(names) fails _
+  } else {
+    expect read_policy(names).scientists == Set.of(names)
+  }
+}
+
 test "scientists may have similar names" with Env = environment() {
   names: List<Text> = [
     "jose",
