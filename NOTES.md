@@ -78,7 +78,8 @@ None.
 - A scientist's token can't file evidence. Someone who does both jobs gets a token in each list.
 - The server won't start if the quorum is more than the number of scientists, the quiet period is
   zero or over 1,000 years, a token is in both lists, or two scientists' names differ only in case,
-  spacing, the width of their letters or invisible characters.
+  spaces, the width of their letters or invisible characters. Spaces count for nothing, and i, I, ı
+  and İ are one letter, but accents make two names. Names are saved and shown as they're given.
 - A first start needs no free port. It's refused if `DATA_THERE=1` is set and the folder has no store,
   since that setting says that the data should be there. One that's cut short can be run again.
 - A first start that finds an observatory leaves its records as they were, but opening the store

@@ -43,9 +43,22 @@ pub fn read_policy(scientists: [Text]) -> Policy {
   Policy { quorum, quiet_period, scientists: names }
 }
 
-// A name without the differences that a reader wouldn't notice: case, spacing, the width of its
-// letters, and invisible characters.
+// A name without the differences that don't make it someone else's: case, spaces, the dot on an i,
+// the width of its letters, and invisible characters.
 fn as_read(name: Str) -> Text {
   visible = unicode.split_where(name, c => unicode.is_default_ignorable(c)).join("")
-  unicode.name_key(unicode.words(unicode.nfkc(visible)).join(" "))
+  lower_case = unicode.name_key(unicode.nfkc(visible))
+  with_plain_i(unicode.words(lower_case).join(""))
+}
+
+// Turkish pairs i with İ and ı with I, so all four are one letter here. In lower case, İ is an i
+// and a combining dot, which may come after the letter's other marks.
+fn with_plain_i(lower_case: Str) -> Text {
+  var plain = "", is_on_i = false
+  for c in unicode.nfd(lower_case).replace("ı", "i").chars {
+    if unicode.category(c) != :nonspacing_mark { is_on_i = c == 'i' }
+    if not (is_on_i and c == '\u{307}') { plain.push_char(c) }
+  }
+
+  plain
 }
