@@ -58,7 +58,8 @@ test "two people's names are accepted, and shown as they were given" with scenar
 }
 
 test "a start that fails takes nobody's vote away" with scenarios {
-  (mistake, exit_code) = each(("PORT=9000", 1), ("HOSTS=/", 2), ("QUORUM=3", 2))
+  (mistake, exit_code) =
+    each(("PORT=9000", 1), ("HOSTS=/", 2), ("QUORUM=3", 2), ("HOST=auto PORT=0", 2))
   with_server(() => {
     id = open_ballot("watch")
     voted = cast("ann", id)
