@@ -1,6 +1,7 @@
 #!/usr/bin/env python3
 """Starts the built server with bad settings, including the runtime's own, which no scene reads."""
 import http.client
+import itertools
 import json
 import os
 import shutil
@@ -77,3 +78,21 @@ for mistake in [
     with started():
         assert records() == before, mistake
         assert vote("ann", ballot)["status"] == "carried"
+
+# These are the settings that `stet needs -v` lists, and then the runtime's.
+NAMES = """
+    BACKUP_MAX_LAG BACKUP_SENT DATA DATA_THERE FIRST_START HOST HOSTS OBSERVER_TOKENS PORT QUIET_PERIOD
+    QUORUM SCIENTIST_TOKENS STET_AUDIT STET_BEHIND_PROXY STET_LINGER STET_TAKE_OVER STET_TAKE_OVER_COLD
+    MORE_DATA STET_BACKGROUND_THREADS STET_CORES STET_MEMORY
+""".split()
+ODD_VALUES = ["auto", "1.5", "-1", "192.0.2.1"]  # No machine has that address.
+WAYS_TO_LISTEN = [{}, {"PORT": "0"}, {"STET_TAKE_OVER": "1"}]
+
+harmful = []
+for way, name, value in itertools.product(WAYS_TO_LISTEN, NAMES, ODD_VALUES):
+    mistake = way | {name: value}
+    if start_without_cy(mistake) is not None:
+        with started():
+            if records() != before:
+                harmful.append(mistake)
+assert not harmful, harmful
