@@ -38,6 +38,7 @@ None.
 17. A ballot that was proposed as a raise never lowers the level, and a downgrade never raises it.
 18. A report of unrest is never refused for being dated ahead.
 19. No scientist can cancel another's vote for a raise by withdrawing it.
+20. A start that's refused for its settings costs nobody a vote, and leaves every record as it was.
 
 ## Other rules
 - Proposing a level isn't a vote for it. A proposal may skip levels, but can't be for the current one.

@@ -169,7 +169,7 @@ ballot stays pending when it should be superseded is also left to the proofs.
 - Which name and role a token has, and that someone without a token learns nothing of the evidence
   or the pending ballots.
 - That the stored scientists are those with tokens, that two names which read the same are refused,
-  and that a start with a bad setting or a busy port drops no vote.
+  and that a start with a busy port or a bad setting, even one of the runtime's, changes no record.
 - That a store has scientists just when it's an observatory, even one that an earlier version saved.
   Also what a start says, its exit code, and that a first start which is cut short can be run again.
 - The JSON that comes in and goes out, including which report `blocked_by` names, and which refusal a

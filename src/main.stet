@@ -2,6 +2,7 @@
 // hold, and `State.rules` in state_rules.stet holds every change to them, whichever route makes it.
 
 import cores
+import net
 import settings
 import system
 import server/config
@@ -37,6 +38,14 @@ fn add_routes(edit router: http.Router<Text>) {
   router.health("/healthz", () => true)
 }
 
+// Takes the port, and tries the settings that would otherwise be refused only as serving begins.
+fn prepare_to_serve(host: Host, port: net.Port) {
+  _ = cores.count()  // The runtime checks STET_CORES when it's first asked.
+
+  // Port 0 can't be reserved, so this listens for a moment to try the host.
+  if port == 0 { _ = net.listen(host, port) } else { config.reserve_port(host, port) }
+}
+
 fn main() {
   // Every rule is about the stored policy, so that has to be the one in the settings.
   claim before State.adopt(_, adopted) {
@@ -63,7 +72,7 @@ fn main() {
   http_config.validate(host)
   if not is_first_start {
     data_folder.check_has_store(folder)
-    config.reserve_port(host, port)
+    prepare_to_serve(host, port)
   }
 
   store = database.open_in(folder)
