@@ -115,3 +115,20 @@ with serving(shutil.copytree("full", "unanimous"), HUNDRED, 100):
     fill_store()
     all_vote(HUNDRED, warning)
     assert (level(), tally(warning)) == ("warning", ("carried", 100, 0))
+
+# A raise takes a vote at every size up to README.md's limits, and carries at the size where it grows
+# the most. These are proposed in a full store, and read back from disk on the way.
+LARGEST = [f"scientist{i}".ljust(96, "x") for i in range(128)]
+with serving(shutil.copytree("full", "largest"), LARGEST, 65):
+    fill_store()
+    advisory, watch, warning = [propose(LARGEST[0], to) for to in ["advisory", "watch", "warning"]]
+    for ballot in [advisory, watch, warning]:
+        all_vote(LARGEST[:64], ballot)
+
+with serving("largest", LARGEST, 65):
+    fill_store()
+    all_vote(LARGEST[64:65], watch)
+    assert (level(), tally(advisory)) == ("watch", ("superseded", 64, 0))
+    all_vote(LARGEST[64:127], warning, in_favor=False)
+    all_vote(LARGEST[127:], warning)
+    assert (level(), tally(warning)) == ("warning", ("carried", 65, 63))
