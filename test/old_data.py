@@ -10,6 +10,9 @@ data/three_reports.tar.gz is from before there were challenges. Olga filed A, B 
 
 data/superseded_raise.tar.gz is from before a raise could outlast another ballot. Cy proposed warning
 and voted for it, and it was superseded when Ann and Bo carried advisory.
+
+data/split_votes.tar.gz is from before a motion had a second version. Late evidence reopened a ballot
+for warning and a challenge. On each, Cy then voted against, and Ann in favor.
 """
 import http.client
 import json
@@ -105,6 +108,24 @@ def check_stays_superseded(environment):
         server.wait()
 
 
+def check_keeps_votes(environment):
+    server = subprocess.Popen([os.environ["PROGRAM"]], env=environment, stdout=subprocess.PIPE)
+    try:
+        assert server.stdout.readline(), "the server didn't start"
+        late, _ = call("/evidence")["evidence"]
+        for kind in ["ballots", "challenges"]:
+            [motion] = call(f"/{kind}/pending")[kind]
+            assert (motion["round"], motion["reopened_by"]) == (2, late["id"])
+            votes = [(vote["scientist"], vote["in_favor"]) for vote in motion["votes"]]
+            assert votes == [("cy", False), ("ann", True)]
+            voted = call(f"/{kind}/{motion['id']}/votes", {"round": 2, "in_favor": True}, "bo", 200)
+            assert voted["status"] == "carried"
+    finally:
+        server.kill()
+        server.wait()
+
+
+check_keeps_votes(unpack("split", "split_votes.tar.gz"))
 check_stays_superseded(unpack("superseded", "superseded_raise.tar.gz"))
 
 # The saved reports have to be in the quiet period whenever this runs.
