@@ -89,7 +89,11 @@ ballots come in pages: pass `?limit=` (up to 200), and a page's `next` as `?from
 - A report reopens all of its stale challenges in one change, which takes about a quarter of a second
   for 20,000. If some 75,000 pending challenges all have votes, a report that would reopen them gets
   422 until some are decided. Challenges with no votes cost a report nothing.
-- Once a challenge has been opened, earlier versions won't start on the data.
+- In a full store, a raise takes up to 128 voters in a round, for and against, while the reserve
+  lasts. The 129th gets 507, and so may the 65th if their name is over 96 bytes. So may a vote with an
+  `Idempotency-Key`, or a proposal whose reason is over about 1,000 bytes. A restart with a higher
+  `STET_MEMORY` lifts these limits.
+- Earlier versions won't start on data that this one has opened, so back it up before you upgrade.
 
 ## What's proved, and what isn't
 
@@ -143,7 +147,7 @@ function, and what it replies, are only tested.
 - The functions that vote, propose, challenge, withdraw and file evidence are each called by just
   their own route, which passes on the request's id and fields as they were parsed.
 - The function that opens a full store's reserve to a ballot never does so for a downgrade. That
-  nothing else opens it to a downgrade is neither proved nor tested.
+  nothing else opens it to a downgrade is only tested, for a vote.
 - The answer that's prepared for `GET /level` has the stored level.
 - Settings that are accepted have a quorum that the scientists can reach, and a quiet period above
   zero. A start saves that very quorum and quiet period.
@@ -175,9 +179,9 @@ ballot stays pending when it should be superseded is also left to the proofs.
 - The JSON that comes in and goes out, including which report `blocked_by` names, and which refusal a
   challenge gets when several apply.
 - That the level can still be raised once reports have filled the memory, even by a raise that has
-  outlasted another ballot, and that challenges can't then be opened, voted on or withdrawn. Neither
-  is tested on a full disk. The raise is tested with a quorum of 3, and one that needs more than 64
-  voters is known to fail (REVIEWS.md).
+  outlasted another ballot or has 128 voters. Also that a downgrade can't then be voted on, and that
+  challenges can't be opened, voted on or withdrawn. None of that is tested on a full disk.
+- That ballots and challenges which an earlier version saved are read with their votes.
 - What happens in races, crashes and disk faults.
 
 The state and the whole server are also compared with a plain model (src/model.tests), on generated

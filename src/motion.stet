@@ -1,4 +1,5 @@
 // The voting on one proposal, in rounds, until it's decided.
+import server/store
 import ./policy { Policy, Quorum }
 import ./refusal { Refusal }
 
@@ -18,10 +19,36 @@ pub data Decision { outcome: Outcome, at: Moment, quorum: Quorum }
 pub data Motion<P: Proposed + Copy + Owned> {
   proposal: P,
   round: Int = 1,
-  reopened_by: Text? = none,       // The evidence that began this round.
-  votes: Map<Text, Vote> = Map(),  // The votes that count, by scientist, so that each has one.
+  reopened_by: Text? = none,  // The evidence that began this round.
+  // The votes that count, by scientist, so that each has one. A Map's memory grows in steps, and
+  // the boxes keep each step small enough for a full store's reserve, up to 128 votes.
+  votes: Map<Text, Box<Vote>> = Map(),
   decision: Decision? = none,
 }
+
+pub Motion<P: Proposed + Copy + Owned + store.Row> is store.Row {
+  version = 2
+  fn upgrade(take old: MotionV1<P>) -> Motion<P> {
+    Motion {
+      proposal: old.proposal,
+      round: old.round,
+      reopened_by: old.reopened_by,
+      votes: Map.of_pairs(old.votes.map((name, vote) => (name, Box.of(vote)))),
+      decision: old.decision,
+    }
+  }
+}
+
+// A motion as earlier versions saved it.
+data MotionV1<P: Proposed + Copy + Owned> {
+  proposal: P,
+  round: Int = 1,
+  reopened_by: Text? = none,
+  votes: Map<Text, Vote> = Map(),
+  decision: Decision? = none,
+}
+
+pub MotionV1<P: Proposed + Copy + Owned + store.Row> is store.Row
 
 pub fn Motion.is_pending(self) -> Bool { @decision is none }
 
@@ -53,7 +80,7 @@ pub fn Motion.cast(edit self, vote: Vote, policy: Policy, last_unrest: Moment?) 
   // A scientist's vote in the current round is always taken, and replaces only their own.
   claim succeeds
     == (old @decision is none and policy.scientists.has(vote.scientist) and vote.round == @round)
-  claim if succeeds { @votes.get(vote.scientist) == vote }
+  claim if succeeds { @votes.get(vote.scientist)?.value == vote }
   claim every name: Text {
     if name != vote.scientist { @votes.get(name) == (old @votes).get(name) }
   }
@@ -70,7 +97,7 @@ pub fn Motion.cast(edit self, vote: Vote, policy: Policy, last_unrest: Moment?) 
   if not policy.scientists.has(vote.scientist) { fail Refusal.not_a_scientist }
   if vote.round != @round { fail Refusal.wrong_round }
 
-  @votes[vote.scientist] = vote
+  @votes[vote.scientist] = Box.of(vote)
   is_blocked = @proposal.eases_alert() and not policy.is_quiet(last_unrest, vote.cast_at)
   if vote.is_in_favor and @in_favor() >= policy.quorum and not is_blocked {
     @decide(:carried, policy, vote.cast_at)

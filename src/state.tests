@@ -68,7 +68,7 @@ fn half_way(to: Level, unrest: Moment = noon - 100h) -> State {
 // Carries ballot "b" with these further votes, whatever they add up to.
 fn force(edit state: State, to: Level, votes: [Vote]) {
   _ = state.ballots.update("b", ballot => {
-    for vote in votes { ballot.votes[vote.scientist] = vote }
+    for vote in votes { ballot.votes[vote.scientist] = Box.of(vote) }
     ballot.decision = Decision { outcome: :carried, at: noon, quorum: 2 }
   })
 
@@ -188,13 +188,13 @@ fn edit_ballot(edit state: State, change: fn(edit Ballot)) { _ = state.ballots.u
 
 // Puts a vote on ballot "b" and in the record, without asking whether it should be taken.
 fn stuff(edit state: State, counted: Vote, recorded: Vote) {
-  edit_ballot(edit state, ballot => ballot.votes[counted.scientist] = counted)
+  edit_ballot(edit state, ballot => ballot.votes[counted.scientist] = Box.of(counted))
   state.votes.insert(("b", "v2"), recorded)
 }
 
 test "a vote that counts is on record" {
   expect as_bo(half_way(:warning), state => {
-    edit_ballot(edit state, ballot => ballot.votes["bo"] = yes("bo"))
+    edit_ballot(edit state, ballot => ballot.votes["bo"] = Box.of(yes("bo")))
   }) == "a vote that counts is on record"
 }
 
@@ -266,7 +266,7 @@ test "a new round keeps no vote, even one that the evidence doesn't predate" {
   expect as_olga(before, state => {
     state.file_evidence("e", seen(noon - 1h, false))
     kept = before.votes.get(("b", "v2")) else panic("Cy has voted")
-    edit_ballot(edit state, ballot => ballot.votes["cy"] = kept)
+    edit_ballot(edit state, ballot => ballot.votes["cy"] = Box.of(kept))
   }) == "only evidence that outdates a vote starts a new round"
 }
 
@@ -434,7 +434,7 @@ fn mark_dismissed(edit state: State, report_id: Str, challenge_id: Text?) {
 // Carries challenge "c" with these further votes, whatever they add up to.
 fn force_dismissal(edit state: State, votes: [Vote]) {
   edit_challenge(edit state, challenge => {
-    for vote in votes { challenge.votes[vote.scientist] = vote }
+    for vote in votes { challenge.votes[vote.scientist] = Box.of(vote) }
     challenge.decision = Decision { outcome: :carried, at: noon, quorum: 2 }
   })
 
@@ -526,7 +526,7 @@ test "a vote on a challenge is held to the rules for one on a ballot" {
   )
 
   expect as_bo(half_dismissed(), state => {
-    edit_challenge(edit state, challenge => challenge.votes[counted.scientist] = counted)
+    edit_challenge(edit state, challenge => challenge.votes[counted.scientist] = Box.of(counted))
     if recorded is some(vote) { state.challenge_votes.insert(("c", "v2"), vote) }
   }) == broken
 }

@@ -79,7 +79,7 @@ fn is_counted<P: Proposed + Copy + Owned>(was: Motion<P>?, now: Motion<P>?, vote
   motion = now else return false
   earlier.decision is none
     and vote.round == motion.round
-    and motion.votes.get(vote.scientist) == vote
+    and motion.votes.get(vote.scientist)?.value == vote
 }
 
 // Within a round, a vote stands until its scientist votes again or goes off duty.
