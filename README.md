@@ -93,7 +93,8 @@ ballots come in pages: pass `?limit=` (up to 200), and a page's `next` as `?from
   lasts. The 129th gets 507, and so may the 65th if their name is over 96 bytes. So may a vote with an
   `Idempotency-Key`, or a proposal whose reason is over about 1,000 bytes. A restart with a higher
   `STET_MEMORY` lifts these limits.
-- Earlier versions won't start on data that this one has opened, so back it up before you upgrade.
+- Once this version has served data with a ballot or a challenge in it, earlier versions won't start
+  on that data, so back it up before you upgrade.
 
 ## What's proved, and what isn't
 
@@ -134,8 +135,8 @@ function, and what it replies, are only tested.
 - A vote leaves its ballot pending only if a quorum is still within reach.
 - Any level but the current one can be proposed unless it has a pending ballot, and a proposer can
   withdraw a pending ballot unless it's a raise with another scientist's vote in favor.
-- Filing evidence records it, and doesn't move the level. An observer's report of unrest is filed
-  however far ahead it's dated. A report keeps its own time unless that's over five minutes ahead,
+- Filing evidence records it, and doesn't move the level. An observer's report of unrest is never
+  refused for being dated ahead. A report keeps its own time unless that's over five minutes ahead,
   and then unrest gets the time that it arrived.
 - A vote is recorded on no other ballot, and proposing or withdrawing casts none.
 - A standing report whose `challenged_by` is null can be challenged, by a scientist or its observer.

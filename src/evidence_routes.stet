@@ -74,8 +74,7 @@ fn file(observer: Observer, request: Request, new: NewEvidence) -> Response {
   }
 
   database.write(request, observer.caller, (state, tx) => {
-    // Whatever its date, an observer's unrest is filed, and holds the level as of its own time or,
-    // if that's ahead, at least as of now.
+    // Whatever its date, an observer's unrest is accepted, and counts against the quiet period.
     claim if new.unrest and (old tx).role == access.observer_role {
       succeeds and state.last_unrest is some(last) and last >= min(new.observed_at, tx.now)
     }
