@@ -1,8 +1,8 @@
 import time
 import server/scenarios { anonymous, day, start, wait }
 import ./observatory {
-  cast, evidence_body, move_to, now, open_ballot, public_level, report, person, propose, refusal,
-  shown, tally, tokens, with_server,
+  cast, evidence_body, listed, retryable, move_to, now, open_ballot, public_level, report, person,
+  propose, refusal, shown, tally, tokens, with_server,
 }
 
 with scenarios
@@ -34,9 +34,7 @@ test "ballots for different levels run side by side, but not two for one level" 
     (watch, warning) = (open_ballot("watch"), open_ballot("warning"))
     expect refusal(propose("bo", "watch")) == "409 already_proposed"
 
-    listed = person("olga").get("/ballots")
-    expect listed.int_at("ballots.size") == 2
-    expect listed.text_at("ballots.0.id") == warning and listed.text_at("ballots.1.id") == watch
+    expect listed(person("olga").get("/ballots"), "ballots", "id") == [warning, watch]
   })
 }
 
@@ -377,5 +375,72 @@ test "the pending ballots are listed apart from the decided ones" {
     id = open_ballot("warning")
     pending = person("olga").get("/ballots/pending")
     expect pending.int_at("ballots.size") == 1 and pending.text_at("ballots.0.id") == id
+  })
+}
+
+test "ballots and their records of votes come in pages, with the newest first" {
+  with_server(() => {
+    for level in ["advisory", "watch"] { _ = open_ballot(level) }
+    warning = open_ballot("warning")
+    _ = cast("ann", warning)
+    _ = cast("bo", warning, in_favor: false)
+    expect tally(cast("ann", warning)) == "pending in round 1, 1 to 1"
+
+    for (path, list, field, newest, oldest) in [
+      ("/ballots", "ballots", "level", "warning watch", "advisory"),
+      ("/ballots/{warning}/votes", "votes", "scientist", "ann bo", "ann"),
+    ] {
+      first = person("olga").get("{path}?limit=2")
+      expect listed(first, list, field).join(" ") == newest
+      second = person("olga").get("{path}?limit=2&from={first.text_at("next")}")
+      expect listed(second, list, field).join(" ") == oldest and second.json_at("next") == "null"
+    }
+  })
+}
+
+test "a proposal that's retried with its key gets the same answer, but only from the same name" {
+  with_server(() => {
+    body = `{"level":"watch","reason":"tremor"}`
+    (first, again) = (retryable("ann", "/ballots", body), retryable("ann", "/ballots", body))
+    expect first.status() == 201 and again.status() == 201 and again.body == first.body
+    expect refusal(person("ann").post("/ballots", body)) == "409 already_proposed"
+    expect refusal(retryable("bo", "/ballots", body)) == "409 already_proposed"
+    expect listed(person("olga").get("/ballots"), "ballots", "id") == [first.text_at("id")]
+  })
+}
+
+test "a new quiet period applies to a pending downgrade, from its next vote" {
+  with_server(() => {
+    start(["QUIET_PERIOD=1h"])
+    _ = move_to("watch")
+    happened_at = now() - 2h
+    a = report(happened_at, unrest: true).text_at("id")
+    id = open_ballot("normal")
+    expect cast("ann", id).json_at("blocked_until") == "null"
+
+    start(["QUIET_PERIOD=3h"])
+    blocked = cast("bo", id)
+    expect tally(blocked) == "pending in round 1, 2 to 0" and blocked.text_at("blocked_by") == a
+    expect blocked.text_at("blocked_until") == "{happened_at + 3h}"
+
+    start(["QUIET_PERIOD=1h"])
+    expect public_level() == "watch"
+    expect cast("bo", id).text_at("status") == "carried" and public_level() == "normal"
+  })
+}
+
+test "a lost vote doesn't come back with its scientist, and no evidence is late for it" {
+  with_server(() => {
+    id = open_ballot("warning")
+    _ = cast("cy", id)
+    start(["SCIENTIST_TOKENS={tokens(["ann", "bo"])}"])
+    start(["SCIENTIST_TOKENS={tokens(["ann", "bo", "cy"])}"])
+    expect shown(id).json_at("votes") == "[]"
+    expect listed(person("olga").get("/ballots/{id}/votes"), "votes", "scientist") == ["cy"]
+
+    expect report(now() - 1h, unrest: false).status() == 201
+    expect tally(shown(id)) == "pending in round 1, 0 to 0"
+    expect tally(cast("ann", id)) == "pending in round 1, 1 to 0"
+    expect tally(cast("cy", id)) == "carried in round 1, 2 to 0"
   })
 }

@@ -1,5 +1,5 @@
 import server/scenarios { anonymous, day, power_loss, start, wait }
-import ./observatory { evidence_body, now, person, refusal, report, with_server }
+import ./observatory { evidence_body, listed, now, person, refusal, report, with_server }
 
 with scenarios
 
@@ -114,5 +114,34 @@ test "a report is saved once for each idempotency key, and outlasts a power fail
     expect person("ann").get("/evidence").int_at("evidence.size") == 1
     expect person("ann").get("/evidence/{filed.text_at("id")}").body == filed.body
     expect person("ann").get("/evidence/nothing").status() == 404
+  })
+}
+
+test "a page has 50 reports unless it's asked for 1 to 200, and a bad cursor gives the first" {
+  with_server(() => {
+    ids = List.filled_by(51, _ => report(now(), unrest: false).text_at("id"))
+    olga = person("olga")
+    first = olga.get("/evidence")
+    expect listed(first, "evidence", "id") == ids[1..].reversed()
+
+    second = olga.get("/evidence?from={first.text_at("next")}")
+    expect listed(second, "evidence", "id") == [ids[0]] and second.json_at("next") == "null"
+    expect olga.get("/evidence?from=nonsense").body == first.body
+    for (limit, status) in [(200, 200), (0, 400), (201, 400)] {
+      expect olga.get("/evidence?limit={limit}").status() == status
+    }
+  })
+}
+
+test "a description's limit is in bytes, and a time comes back in UTC" {
+  with_server(() => {
+    body = `{"description":"TEXT","unrest":true,"observed_at":"2020-01-05T05:00:00+09:00"}`
+    longest = "\u{e9}".repeat(2_000)
+    reply = person("olga").post("/evidence", body.replace("TEXT", longest))
+    expect reply.status() == 201 and reply.text_at("description") == longest
+    expect reply.text_at("observed_at") == "2020-01-04T20:00:00.000Z"
+
+    expect person("olga").post("/evidence", body.replace("TEXT", "{longest}\u{e9}")).status() == 400
+    expect listed(person("olga").get("/evidence"), "evidence", "id") == [reply.text_at("id")]
   })
 }

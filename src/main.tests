@@ -7,7 +7,7 @@ import server/two_worlds
 import ./observatory {
   cast, evidence_body, move_to, now, open_ballot, person, propose, public_level, report, shown,
   cast_on_challenge, challenge, shown_challenge, standing, tally, dismiss, withdraw_challenge,
-  open_challenge, unrest, with_server,
+  open_challenge, retryable, unrest, with_server,
 }
 
 with scenarios
@@ -119,10 +119,6 @@ test "when unrest or a withdrawal races a challenge's last vote, whichever is fi
       expect person("ann").get("/policy").text_at("downgrades_blocked_by") == other.text_at("id")
     }
   })
-}
-
-fn retryable(name: Str, path: Str, body: Str) -> Reply {
-  person(name).with_header("idempotency-key", "key").post(path, body)
 }
 
 test "whatever fails, the level and its ballot agree, and a retried vote is saved once" {
@@ -260,4 +256,8 @@ test "the server still starts, and shows the level, when the disk is full" {
     start([])
     expect public_level() == "watch"
   })
+}
+
+test "the health check needs no token" {
+  with_server(() => { expect anonymous().get("/healthz").status() == 200 })
 }

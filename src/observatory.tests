@@ -33,6 +33,11 @@ pub fn person(name: Str) -> TestClient {
   as_user(name).with_header("authorization", "Bearer {token(name)}")
 }
 
+// Posts with an idempotency key, which is always the same one.
+pub fn retryable(name: Str, path: Str, body: Str) -> Reply {
+  person(name).with_header("idempotency-key", "key").post(path, body)
+}
+
 pub fn now() -> Moment { Moment.from_ms(checkpoint().at) }
 
 pub fn evidence_body(observed_at: Moment, unrest: Bool, description: Str = "steam") -> Text {
@@ -133,3 +138,8 @@ pub fn public_level() -> Text { anonymous().get("/level").text_at("level") }
 
 // The status and the error code, as in "409 decided".
 pub fn refusal(reply: Reply) -> Text { "{reply.status()} {reply.text_at("error")}" }
+
+// One field of each item in a reply's list, such as the "id" of each of its "ballots".
+pub fn listed(reply: Reply, list: Str, field: Str) -> List<Text> {
+  List.filled_by(reply.int_at("{list}.size"), at => reply.text_at("{list}.{at}.{field}"))
+}

@@ -62,3 +62,14 @@ test "when a withdrawal races a vote for a raise, a vote that's accepted still c
       or seen == (409, 200, "withdrawn in round 1, 0 to 0")
   })
 }
+
+test "a raise keeps its support through another ballot and a restart" {
+  with_server(() => {
+    id = propose("cy", "warning").text_at("id")
+    _ = cast("ann", id)
+    _ = move_to("advisory")
+    start([])
+    expect refusal(withdraw("cy", id)) == "409 has_support"
+    expect tally(cast("bo", id)) == "carried in round 1, 2 to 0" and public_level() == "warning"
+  })
+}
