@@ -1,5 +1,8 @@
 // The stored data, and the changes that can be made to it.
-part state_challenges, state_rules, state_specs, state_voting_rules
+part state_challenges
+part state_rules, state_specs
+part state_ballot_rules, state_challenge_rules, state_evidence_rules, state_level_rules
+part state_voting_rules
 
 import server/saved_state { Tx }
 import server/store

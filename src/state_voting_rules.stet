@@ -1,4 +1,4 @@
-// The rules about votes, which `State.rules` applies to ballots and to challenges.
+// The rules about votes and rounds that ballots and challenges share.
 part of state
 
 inline fn voting_rules<P: Proposed + Copy + Owned + Equal, By: store.Indexes<Text, Motion<P>>>(
@@ -96,4 +96,26 @@ fn keeps_votes<P: Proposed + Copy + Owned>(
       or (name == user and motion.votes.has(name))
       or not policy.scientists.has(name)
   })
+}
+
+// A new round begins with no votes, and names a new report. That either predates one of the last
+// round's votes, or is of unrest and came after a vote on a downgrade or a challenge.
+fn has_right_round<P: Proposed + Copy + Owned>(
+  before: State,
+  after: State,
+  was: Motion<P>?,
+  now: Motion<P>?,
+  yields_to_unrest: Bool,
+) -> Bool {
+  motion = now else return true
+  earlier = was else return motion.round == 1 and motion.reopened_by is none
+  if motion.round == earlier.round { return motion.reopened_by == earlier.reopened_by }
+
+  id = motion.reopened_by else return false
+  report = after.evidence.get(id) else return false
+  motion.round == earlier.round + 1
+    and motion.votes.is_empty()
+    and not before.evidence.has(id)
+    and (earlier.votes.any((_, vote) => report.observed_at < vote.cast_at)
+      or (report.is_unrest and yields_to_unrest and not earlier.votes.is_empty()))
 }
