@@ -40,12 +40,14 @@ fn make_room_if_raise(state: State, edit tx: Tx, id: Str) {
 data NewBallot is Json { level: Level, reason: Prose }
 
 fn create(scientist: Scientist, request: Request, new: NewBallot) -> Response {
-  claim before State.propose(_, _, _, to, reason, _) { to == new.level and reason == new.reason }
+  claim before State.open_ballot(_, _, _, to, reason, _) {
+    to == new.level and reason == new.reason
+  }
 
   database.write(request, scientist.caller, (state, tx) => {
     id = tx.new_id()
     proposer = access.scientist_of(tx)
-    state.propose(id, proposer, new.level, new.reason, tx.now) catch refusal {
+    state.open_ballot(id, proposer, new.level, new.reason, tx.now) catch refusal {
       fail refusal.to_error()
     }
 
@@ -55,24 +57,24 @@ fn create(scientist: Scientist, request: Request, new: NewBallot) -> Response {
 }
 
 fn vote(scientist: Scientist, request: Request, id: Str, new: NewVote) -> Response {
-  claim before State.vote(_, ballot_id, _, cast) {
+  claim before State.vote_on_ballot(_, ballot_id, _, cast) {
     ballot_id == id and cast.round == new.round and cast.is_in_favor == new.in_favor
   }
 
   database.write(request, scientist.caller, (state, tx) => {
     cast = new.cast_in(tx)
-    state.vote(id, tx.new_id(), cast) catch refusal { fail refusal.to_error() }
+    state.vote_on_ballot(id, tx.new_id(), cast) catch refusal { fail refusal.to_error() }
     make_room_if_raise(state, edit tx, id)
     http.json_of(200, view_by_id(state, id, tx.now))
   })
 }
 
 fn withdraw(scientist: Scientist, request: Request, id: Str) -> Response {
-  claim before State.withdraw(_, ballot_id, _, _) { ballot_id == id }
+  claim before State.withdraw_ballot(_, ballot_id, _, _) { ballot_id == id }
 
   database.write(request, scientist.caller, (state, tx) => {
     name = access.scientist_of(tx)
-    state.withdraw(id, name, tx.now) catch refusal { fail refusal.to_error() }
+    state.withdraw_ballot(id, name, tx.now) catch refusal { fail refusal.to_error() }
     http.json_of(200, view_by_id(state, id, tx.now))
   })
 }
@@ -95,7 +97,9 @@ data PendingBallots is Json { ballots: List<BallotView> }
 // There's at most one for each level, so this needs no pages.
 fn list_pending(_: SignedIn<Text>) -> PendingBallots {
   (state, now) = (database.state(), Clock.now())
-  PendingBallots { ballots: state.pending_ids().reversed().map(id => view_by_id(state, id, now)) }
+  PendingBallots {
+    ballots: state.pending_ballots().reversed().map(id => view_by_id(state, id, now)),
+  }
 }
 
 fn show(_: SignedIn<Text>, id: Str) -> BallotView { view_by_id(database.state(), id, Clock.now()) }

@@ -23,9 +23,9 @@ fn add_routes(edit router: http.Router<Text>) {
   claim never uses saved_state.Tx.act_for
 
   // The store's rules would let any of a scientist's requests vote or withdraw in their name.
-  claim never uses State.vote except [ballot_routes.vote]
-  claim never uses State.withdraw except [ballot_routes.withdraw]
-  claim never uses State.propose except [ballot_routes.create]
+  claim never uses State.vote_on_ballot except [ballot_routes.vote]
+  claim never uses State.withdraw_ballot except [ballot_routes.withdraw]
+  claim never uses State.open_ballot except [ballot_routes.create]
   claim never uses State.file_evidence except [evidence_routes.file]
   claim never uses State.open_challenge except [challenge_routes.create]
   claim never uses State.vote_on_challenge except [challenge_routes.vote]

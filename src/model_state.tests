@@ -40,7 +40,7 @@ fn apply(edit state: State, plain: Model, step: Step) -> Bool {
     })
     :propose(who, rank) => {
       if not plain.settings.has(who) { return false }
-      state.propose("{plain.ballots.size}", names[who], Level.all[rank], "ash", now) catch _ {
+      state.open_ballot("{plain.ballots.size}", names[who], Level.all[rank], "ash", now) catch _ {
         return false
       }
     }
@@ -53,12 +53,12 @@ fn apply(edit state: State, plain: Model, step: Step) -> Bool {
         cast_at: now,
       }
 
-      state.vote("{at}", "{state.votes.size()}", vote) catch _ { return false }
+      state.vote_on_ballot("{at}", "{state.votes.size()}", vote) catch _ { return false }
     }
     :withdraw(who, rank) => {
       at = plain.latest(rank) else return false
       if not plain.settings.has(who) { return false }
-      state.withdraw("{at}", names[who], now) catch _ { return false }
+      state.withdraw_ballot("{at}", names[who], now) catch _ { return false }
     }
     :challenge(caller, picked) => {
       if not plain.has_token(caller) { return false }

@@ -60,8 +60,8 @@ fn half_way(to: Level, unrest: Moment = noon - 100h) -> State {
   var state = State { level: :watch }
   state.adopt(Policy { quorum: 2, quiet_period: 24h, scientists: Set.of(["ann", "bo", "cy"]) })
   state.file_evidence("first", seen(unrest, true))
-  state.propose("b", "ann", to, "tremor", noon)
-  state.vote("b", "v1", yes("ann"))
+  state.open_ballot("b", "ann", to, "tremor", noon)
+  state.vote_on_ballot("b", "v1", yes("ann"))
   state
 }
 
@@ -128,7 +128,7 @@ test "a change that files unrest can't lower the level too" {
 
 test "a decided ballot never changes" {
   var before = half_way(:warning)
-  before.vote("b", "v2", yes("bo"))
+  before.vote_on_ballot("b", "v2", yes("bo"))
   rule = "a decided ballot never changes"
   expect as_bo(before, state => state.ballots.remove("b")) == rule
   expect as_bo(before, state => {
@@ -172,8 +172,8 @@ test "a recorded vote is the duty scientist's own" {
 test "a vote is dated by the clock" {
   (before, rule) = (half_way(:warning), "a vote is dated by the clock")
   misdated = Vote { ..yes("bo"), cast_at: noon + each(-1h, -1us, 1us) }
-  expect as_bo(before, state => state.vote("b", "v2", yes("bo")) catch _ {}) == ""
-  expect as_bo(before, state => state.vote("b", "v2", misdated) catch _ {}) == rule
+  expect as_bo(before, state => state.vote_on_ballot("b", "v2", yes("bo")) catch _ {}) == ""
+  expect as_bo(before, state => state.vote_on_ballot("b", "v2", misdated) catch _ {}) == rule
 }
 
 test "a report is dated by the clock" {
@@ -262,7 +262,7 @@ test "evidence that isn't late starts a round only if it's unrest, on a downgrad
 
 test "a new round keeps no vote, even one that the evidence doesn't predate" {
   var before = half_way(:warning)
-  before.vote("b", "v2", Vote { ..yes("cy"), is_in_favor: false, cast_at: noon - 2h })
+  before.vote_on_ballot("b", "v2", Vote { ..yes("cy"), is_in_favor: false, cast_at: noon - 2h })
   expect as_olga(before, state => {
     state.file_evidence("e", seen(noon - 1h, false))
     kept = before.votes.get(("b", "v2")) else panic("Cy has voted")
@@ -289,7 +289,7 @@ test "a ballot with a quorum can't be marked as carried without setting the leve
 
 test "a ballot can't carry along with another, or on a vote that isn't the caller's" {
   var before = half_way(:warning)
-  before.propose("other", "ann", :advisory, "tremor", noon)
+  before.open_ballot("other", "ann", :advisory, "tremor", noon)
   expect as_bo(before, state => {
     force(edit state, :warning, [yes("bo")])
     _ = state.ballots.update("other", ballot => ballot.decide(:carried, before.policy, noon))
@@ -303,8 +303,8 @@ test "a raise outlasts a ballot for a lower level" {
   rule = "a raise outlasts a ballot for a lower level"
   (other, broken) = each((Level.warning, rule), (Level.advisory, ""))
   var before = half_way(:normal)
-  before.propose("other", "ann", other, "tremor", noon)
-  expect as_bo(before, state => state.vote("b", "v2", yes("bo")) catch _ {}) == ""
+  before.open_ballot("other", "ann", other, "tremor", noon)
+  expect as_bo(before, state => state.vote_on_ballot("b", "v2", yes("bo")) catch _ {}) == ""
   expect as_bo(before, state => {
     force(edit state, :normal, [yes("bo")])
     _ = state.ballots.update("other", ballot => ballot.decide(:superseded, before.policy, noon))
@@ -490,14 +490,14 @@ test "evidence leaves no stale vote on a challenge" {
   )
 
   var before = half_dismissed()
-  before.withdraw("b", "ann", noon)
+  before.withdraw_ballot("b", "ann", noon)
   expect as_olga(before, state => state.file_evidence("e", report)) == ""
   expect as_olga(before, state => state.evidence.insert("e", report)) == broken
 }
 
 test "a change that files unrest can't carry a challenge too" {
   var before = half_dismissed()
-  before.withdraw("b", "ann", noon)
+  before.withdraw_ballot("b", "ann", noon)
   expect as_olga(before, state => {
     state.evidence.insert("e", seen(noon, true))
     force_dismissal(edit state, [yes("bo")])

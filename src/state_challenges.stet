@@ -1,24 +1,6 @@
 // The changes that challenge reports and dismiss them.
 part of state
 
-// Any number of challenges may be pending, so `last_vote` lets a report visit only those that it
-// reopens. A decided one's key moves to `final_vote`, for the same reason as a dismissed report
-// keeps one.
-pub data ChallengeIndexes {
-  status: store.Index<Text>,
-  last_vote: store.Index<Moment>,
-  final_vote: store.Index<Moment>,
-}
-
-pub ChallengeIndexes is store.Indexes<Text, Challenge> {
-  fn add_keys(edit self, _id: Text, challenge: Challenge) {
-    @status.add(if challenge.is_pending() { "pending" } else { "decided" })
-    if challenge.last_vote_at() is some(at) {
-      if challenge.is_pending() { @last_vote.add(at) } else { @final_vote.add(at) }
-    }
-  }
-}
-
 // The pending challenges that have a vote.
 fn State.voted_challenges(self) -> List<Text> {
   claim every id in result {

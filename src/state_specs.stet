@@ -114,7 +114,12 @@ pub proof fn new_state_is_valid() {
 
 // Whether a row is as it was, except that a pending ballot has this decision unless it's a raise to
 // above this level.
-spec fn is_closed(was: Ballot?, now: Ballot?, decision: Decision, level: Level) -> Bool {
+spec fn is_superseded_unless_higher_raise(
+  was: Ballot?,
+  now: Ballot?,
+  decision: Decision,
+  level: Level,
+) -> Bool {
   ballot = was else return now is none
   if is_raise_above(ballot.proposal, level) { return identical(now, was) }
   identical(now, some(Ballot { ..ballot, decision: ballot.decision else decision }))
