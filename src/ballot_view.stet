@@ -32,7 +32,7 @@ pub fn view(state: State, id: Str, ballot: Ballot, now: Moment) -> BallotView {
   needs_quiet = ballot.is_pending() and ballot.proposal.is_downgrade()
   BallotView {
     id,
-    status: if ballot.decision is some(decision) { decision.outcome.name } else { "pending" },
+    status: ballot.status(),
     from_level: from,
     level: to,
     proposer,

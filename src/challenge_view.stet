@@ -28,7 +28,7 @@ pub fn view(state: State, id: Str, challenge: Challenge) -> ChallengeView {
   Objection { evidence, proposer, role, proposed_at } = challenge.proposal
   ChallengeView {
     id,
-    status: challenge.decision?.outcome.name else "pending",
+    status: challenge.status(),
     evidence,
     proposer,
     proposer_role: role,

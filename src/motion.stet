@@ -54,6 +54,8 @@ pub fn Motion.is_pending(self) -> Bool { @decision is none }
 
 pub fn Motion.has_carried(self) -> Bool { @decision?.outcome == :carried }
 
+pub fn Motion.status(self) -> Text { @decision?.outcome.name else "pending" }
+
 pub fn Motion.in_favor(self) -> Int { @votes.count((_, vote) => vote.is_in_favor) }
 
 pub fn Motion.against(self) -> Int { @votes.count((_, vote) => not vote.is_in_favor) }
@@ -132,8 +134,15 @@ pub spec fn Motion.has_stale_vote(self, observed_at: Moment, is_unrest: Bool) ->
       or (is_unrest and @proposal.eases_alert() and @votes.size > 0))
 }
 
-pub fn Motion.withdraw(edit self, is_by_proposer: Bool, policy: Policy, now: Moment) {
+// Drops the vote of anyone who's no longer on duty.
+pub fn Motion.drop_lapsed_votes(edit self, policy: Policy) {
+  @votes.retain((name, _) => policy.scientists.has(name))
+}
+
+// Fails with the first of the refusals that any motion's withdrawal can get.
+pub fn Motion.check_withdrawal(self, is_by_proposer: Bool) {
+  claim succeeds == (is_by_proposer and @decision is none)
+
   if not is_by_proposer { fail Refusal.not_the_proposer }
   if not @is_pending() { fail Refusal.decided }
-  @decide(:withdrawn, policy, now)
 }

@@ -101,23 +101,6 @@ pub fn State.adopt(edit self, policy: Policy) {
   claim @policy == policy
 
   @policy = policy
-  pending = @pending_ballots()
-  for done, id in pending {
-    invariant if (old self).has_current_ballots() {
-      every other: Text {
-        if @ballots.row(other) is some(ballot) and ballot.decision is none {
-          leads_away(ballot.proposal, @level)
-            and (pending[done..].has(other) or is_current(ballot, @level, policy))
-        }
-      }
-    }
-
-    invariant every other: Text {
-      @ballots.row(other)?.decision == (old @ballots).row(other)?.decision
-    }
-
-    _ = @ballots.update(id, ballot => ballot.votes.retain((name, _) => policy.scientists.has(name)))
-  }
-
+  @drop_lapsed_ballot_votes()
   @drop_lapsed_challenge_votes()
 }

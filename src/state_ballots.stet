@@ -123,12 +123,16 @@ pub fn State.withdraw_ballot(edit self, id: Str, scientist: Str, now: Moment) {
   claim identical(@votes, old @votes)
 
   var ballot = @ballots.get(id) else fail Refusal.not_found
-  ballot.withdraw(scientist == ballot.proposal.proposer, @policy, now)
-
-  // This comes after the refusals that any motion has. So far, only a copy has been withdrawn.
-  has_support = ballot.votes.any((name, vote) => name != scientist and vote.is_in_favor)
-  if has_support and not ballot.proposal.is_downgrade() { fail Refusal.has_support }
+  ballot.check_withdrawal(is_by_proposer: scientist == ballot.proposal.proposer)
+  if is_raise_with_support(ballot) { fail Refusal.has_support }
+  ballot.decide(:withdrawn, @policy, now)
   @ballots.put(id, ballot)
+}
+
+// Support is a vote in favor from anyone but the proposer.
+fn is_raise_with_support(ballot: Ballot) -> Bool {
+  not ballot.proposal.is_downgrade()
+    and ballot.votes.any((name, vote) => name != ballot.proposal.proposer and vote.is_in_favor)
 }
 
 fn State.reopen_stale_ballots(edit self, report_id: Str, observed_at: Moment, is_unrest: Bool) {
@@ -147,5 +151,24 @@ fn State.reopen_stale_ballots(edit self, report_id: Str, observed_at: Moment, is
     }
 
     _ = @ballots.update(id, ballot => ballot.reopen_if_stale(report_id, observed_at, is_unrest))
+  }
+}
+
+fn State.drop_lapsed_ballot_votes(edit self) {
+  claim every id: Text {
+    has_lapsed((old @ballots).row(id), @ballots.row(id), @policy)
+  }
+
+  pending = @pending_ballots()
+  for done, id in pending {
+    invariant every other: Text {
+      if pending[..done].has(other) {
+        has_lapsed((old @ballots).row(other), @ballots.row(other), @policy)
+      } else {
+        identical(@ballots.row(other), (old @ballots).row(other))
+      }
+    }
+
+    _ = @ballots.update(id, ballot => ballot.drop_lapsed_votes(@policy))
   }
 }

@@ -156,7 +156,8 @@ pub fn State.withdraw_challenge(edit self, id: Str, name: Str, role: access.Role
 
   var challenge = @challenges.get(id) else fail Refusal.not_found
   is_by_proposer = name == challenge.proposal.proposer and role == challenge.proposal.role
-  challenge.withdraw(is_by_proposer, @policy, now)
+  challenge.check_withdrawal(is_by_proposer)
+  challenge.decide(:withdrawn, @policy, now)
   @challenges.put(id, challenge)
   @challenge_withdrawals.put(id, now)
 }
@@ -207,7 +208,7 @@ fn State.drop_lapsed_challenge_votes(edit self) {
 
     var challenge = @challenges.get(id) else panic("an index has only its table's rows")
     if challenge.votes.all((name, _) => @policy.scientists.has(name)) { continue }
-    challenge.votes.retain((name, _) => @policy.scientists.has(name))
+    challenge.drop_lapsed_votes(@policy)
     @challenges.put(id, challenge)
   }
 }

@@ -155,13 +155,17 @@ spec fn has_heard<P: Proposed + Copy + Owned>(
     and motion.reopened_by == report_id
 }
 
-// Whether a challenge is as it was, except that a pending one has only duty scientists' votes.
-spec fn has_lapsed(was: Challenge?, now: Challenge?, policy: Policy) -> Bool {
+// Whether a motion is as it was, except that a pending one has only duty scientists' votes.
+spec fn has_lapsed<P: Proposed + Copy + Owned>(
+  was: Motion<P>?,
+  now: Motion<P>?,
+  policy: Policy,
+) -> Bool {
   earlier = was else return now is none
-  challenge = now else return false
-  if earlier.decision is not none { return identical(challenge, earlier) }
-  identical(challenge, Challenge { ..earlier, votes: challenge.votes }) and every name: Text {
-    challenge.votes.get(name)
+  motion = now else return false
+  if earlier.decision is not none { return identical(motion, earlier) }
+  identical(motion, Motion { ..earlier, votes: motion.votes }) and every name: Text {
+    motion.votes.get(name)
       == if policy.scientists.has(name) { earlier.votes.get(name) } else { none }
   }
 }
