@@ -1,5 +1,9 @@
-// A volcano observatory's alert level, set by ballot. NOTES.md lists the rules that must always
-// hold, and `State.rules` in state_rules.stet holds every change to them, whichever route makes it.
+// A volcano observatory's alert level, set by ballot. A start either creates an observatory or
+// serves one.
+//
+// NOTES.md lists the rules that must always hold. `State.rules` in state_rules.stet holds every
+// change to those about the stored data. Those about starts are kept here, with data_folder.stet,
+// and the one about unrest that's dated ahead is kept in evidence_routes.stet.
 
 import cores
 import net
@@ -8,15 +12,116 @@ import system
 import server/config
 import server/http
 import server/rules
-import server/saved_state
-import ./access
+import server/saved_state { Operator, Tx }
+import ./access { Roster }
 import ./ballot_routes
 import ./challenge_routes
 import ./data_folder
 import ./evidence_routes
 import ./level_routes
+import ./policy { Policy }
 import ./setup
 import ./state { database, State }
+
+fn main() {
+  // Every rule is about the stored policy, so that has to be the one in the settings.
+  claim before State.adopt(_, adopted) {
+    any setup.read_policy returned read { read == adopted }
+  }
+
+  // Nothing is served on a first start, or until a change has found the observatory.
+  claim before http.serve {
+    saved_state.Database.change returned _
+      and settings.bool(name: "FIRST_START") never returned some(true)
+  }
+
+  system.private_file_modes()  // so that this machine's other users can't read what it saves
+  host = settings.host("HOST") else "127.0.0.1"
+  port = settings.port("PORT") else 8080
+  folder = settings.path("DATA") else "data"
+  is_first_start = settings.bool("FIRST_START") else false
+  roster = access.read_roster()
+  policy = setup.read_policy(roster.scientist_names())
+  http_config = http.Config { max_body: 65_536, logged_params: ["id"] }
+  http_config.validate(host)
+
+  // Every setting is checked before the data is opened. Opening it may upgrade it, adopting the
+  // policy may drop votes, and neither can be undone.
+  if is_first_start {
+    create_observatory(folder, policy)
+  } else {
+    serve_observatory(folder, policy, roster, host, port, http_config)
+  }
+}
+
+fn create_observatory(folder: Path, policy: Policy) {
+  store = database.open_in(folder)
+  operator = store.operator()
+  with saved_state.Store = take store {
+    database.change(rules.no_caller(), (state, tx) => {
+      claim if succeeds { state.policy == policy }
+      claim if succeeds { not (old state).has_observatory() }
+
+      if state.has_observatory() { fail data_folder.already_created(folder) }
+      save_policy(edit state, edit tx, operator, policy)
+    })
+
+    database.close()
+    Console.print(
+      "Created an observatory in {folder}, at the level normal. To serve it, start again without FIRST_START."
+    )
+  }
+}
+
+fn serve_observatory(
+  folder: Path,
+  policy: Policy,
+  roster: Roster,
+  host: Host,
+  port: net.Port,
+  http_config: http.Config,
+) {
+  data_folder.check_has_store(folder)
+  prepare_to_serve(host, port)
+
+  store = database.open_in(folder)
+  operator = store.operator()
+  with saved_state.Store = take store {
+    database.change(rules.no_caller(), (state, tx) => {
+      claim if succeeds { state.policy == policy }
+      claim if succeeds { (old state).has_observatory() }
+
+      if not state.has_observatory() { fail data_folder.no_observatory(folder) }
+      save_policy(edit state, edit tx, operator, policy)
+    })
+
+    cores.each(config.core_count(port), _ => {
+      http.serve(
+        host,
+        port,
+        http_config,
+        request => roster.sign_in(request),
+        http.coded_errors,
+        add_routes,
+        store: database.upkeep(),
+      )
+    })
+  }
+}
+
+// Takes the port, and tries the settings that would otherwise be refused only as serving begins.
+fn prepare_to_serve(host: Host, port: net.Port) {
+  _ = cores.count()  // The runtime checks STET_CORES when it's first asked.
+
+  // Port 0 can't be reserved, so this listens for a moment to try the host.
+  if port == 0 { _ = net.listen(host, port) } else { config.reserve_port(host, port) }
+}
+
+fn save_policy(edit state: State, edit tx: Tx, operator: Operator, policy: Policy) {
+  tx.allow_when_full()  // A full store should still start, and show the level.
+  access.act_as_operator(edit tx, operator)
+  state.adopt(policy)
+}
 
 fn add_routes(edit router: http.Router<Text>) {
   // Only the operator may change the policy (state_rules.stet), and no route can pose as them.
@@ -36,80 +141,4 @@ fn add_routes(edit router: http.Router<Text>) {
   evidence_routes.add_routes(edit router)
   level_routes.add_routes(edit router)
   router.health("/healthz", () => true)
-}
-
-// Takes the port, and tries the settings that would otherwise be refused only as serving begins.
-fn prepare_to_serve(host: Host, port: net.Port) {
-  _ = cores.count()  // The runtime checks STET_CORES when it's first asked.
-
-  // Port 0 can't be reserved, so this listens for a moment to try the host.
-  if port == 0 { _ = net.listen(host, port) } else { config.reserve_port(host, port) }
-}
-
-fn main() {
-  // Every rule is about the stored policy, so that has to be the one in the settings.
-  claim before State.adopt(_, adopted) {
-    any setup.read_policy returned read { read == adopted }
-  }
-
-  // Nothing is served on a first start, or until the change below has found the observatory.
-  claim before http.serve {
-    saved_state.Database.change returned _
-      and settings.bool(name: "FIRST_START") never returned some(true)
-  }
-
-  system.private_file_modes()  // so that this machine's other users can't read what it saves
-  host = settings.host("HOST") else "127.0.0.1"
-  port = settings.port("PORT") else 8080
-  folder = settings.path("DATA") else "data"
-  is_first_start = settings.bool("FIRST_START") else false
-  roster = access.read_roster()
-  policy = setup.read_policy(roster.scientist_names())
-  http_config = http.Config { max_body: 65_536, logged_params: ["id"] }
-
-  // Check the settings and take the port first. Opening the data may upgrade it, adopting the
-  // policy may drop votes, and neither can be undone.
-  http_config.validate(host)
-  if not is_first_start {
-    data_folder.check_has_store(folder)
-    prepare_to_serve(host, port)
-  }
-
-  store = database.open_in(folder)
-  operator = store.operator()
-  with saved_state.Store = take store {
-    database.change(rules.no_caller(), (state, tx) => {
-      claim if succeeds { state.policy == policy }
-      claim if succeeds { is_first_start == not (old state).has_observatory() }
-
-      if is_first_start and state.has_observatory() { fail data_folder.already_created(folder) }
-      if not is_first_start and not state.has_observatory() {
-        fail data_folder.no_observatory(folder)
-      }
-
-      tx.allow_when_full()  // A full store should still start, and show the level.
-      access.act_as_operator(edit tx, operator)
-      state.adopt(policy)
-    })
-
-    if is_first_start {
-      database.close()
-      Console.print(
-        "Created an observatory in {folder}, at the level normal. To serve it, start again without FIRST_START."
-      )
-      return
-    }
-
-    cores.each(config.core_count(port), _ => {
-      http.serve(
-        host,
-        port,
-        http_config,
-        request => roster.sign_in(request),
-        http.coded_errors,
-        add_routes,
-        store: database.upkeep(),
-      )
-    })
-  }
 }
