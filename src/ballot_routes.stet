@@ -2,13 +2,13 @@
 import error
 import json { Json }
 import server/http { Created, Reply, Request, Response, SignedIn }
-import server/saved_state { Tx }
 import server/verbs { Verbs }
 import ./access { Scientist }
 import ./ballot_view { BallotView, view }
 import ./paging { Paging }
 import ./policy { Level }
 import ./prose { Prose }
+import ./reserve
 import ./state { database, State }
 import ./voting { NewVote, VotePage, page_of_votes }
 
@@ -26,17 +26,6 @@ fn view_by_id(state: State, id: Str, now: Moment) -> BallotView {
   view(state, id, error.found(state.ballots.get(id)), now)
 }
 
-// Lets a change to a raise use a full store's reserve, so that a flood of reports can't hold the
-// alert down. A downgrade mustn't, since reports of unrest are then being refused.
-fn make_room_if_raise(state: State, edit tx: Tx, id: Str) {
-  claim before Tx.allow_when_full(_) {
-    state.ballots.row(id) is some(row) and Int(row.proposal.to) >= Int(row.proposal.from)
-  }
-
-  ballot = state.ballots.get(id) else panic("the change has just saved this ballot")
-  if not ballot.proposal.is_downgrade() { tx.allow_when_full() }
-}
-
 data NewBallot is Json { level: Level, reason: Prose }
 
 fn create(scientist: Scientist, request: Request, new: NewBallot) -> Response {
@@ -51,7 +40,7 @@ fn create(scientist: Scientist, request: Request, new: NewBallot) -> Response {
       fail refusal.to_error()
     }
 
-    make_room_if_raise(state, edit tx, id)
+    reserve.allow_if_raise(state, edit tx, id)
     Created(view_by_id(state, id, tx.now)).respond()
   })
 }
@@ -64,7 +53,7 @@ fn vote(scientist: Scientist, request: Request, id: Str, new: NewVote) -> Respon
   database.write(request, scientist.caller, (state, tx) => {
     cast = new.cast_in(tx)
     state.vote_on_ballot(id, tx.new_id(), cast) catch refusal { fail refusal.to_error() }
-    make_room_if_raise(state, edit tx, id)
+    reserve.allow_if_raise(state, edit tx, id)
     http.json_of(200, view_by_id(state, id, tx.now))
   })
 }

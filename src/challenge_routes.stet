@@ -1,5 +1,4 @@
-// The routes for challenging reports, voting on that and reading challenges. None of them calls
-// `allow_when_full`, since a full store's reserve is for raising the level.
+// The routes for challenging reports, voting on that and reading challenges.
 import error
 import json { Json }
 import server/http { Created, Reply, Request, Response, SignedIn }

@@ -20,6 +20,7 @@ import ./data_folder
 import ./evidence_routes
 import ./level_routes
 import ./policy { Policy }
+import ./reserve
 import ./setup
 import ./state { database, State }
 
@@ -118,7 +119,7 @@ fn prepare_to_serve(host: Host, port: net.Port) {
 }
 
 fn save_policy(edit state: State, edit tx: Tx, operator: Operator, policy: Policy) {
-  tx.allow_when_full()  // A full store should still start, and show the level.
+  reserve.allow_start(edit tx)
   access.act_as_operator(edit tx, operator)
   state.adopt(policy)
 }

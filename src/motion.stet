@@ -20,8 +20,8 @@ pub data Motion<P: Proposed + Copy + Owned> {
   proposal: P,
   round: Int = 1,
   reopened_by: Text? = none,  // The evidence that began this round.
-  // The votes that count, by scientist, so that each has one. A Map's memory grows in steps, and
-  // the boxes keep each step small enough for a full store's reserve, up to 128 votes.
+  // The votes that count, by scientist, so that each has one. The boxes are needed in a full store
+  // (see reserve.stet).
   votes: Map<Text, Box<Vote>> = Map(),
   decision: Decision? = none,
 }

@@ -26,8 +26,8 @@ pub data Evidence {
 
 pub data EvidenceIndexes { unrest: store.Index<(Text, Moment, Text)> }
 
-// Unrest is in the order that it happened, and in a tie, the order that it was filed. A dismissed
-// report keeps a key, or a full store would take a dismissal for a removal, and let it through.
+// Unrest is in the order that it happened, and in a tie, the order that it was filed. Nothing reads
+// the "dismissed" keys, but they're needed (see reserve.stet).
 pub EvidenceIndexes is store.Indexes<Text, Evidence> {
   fn add_keys(edit self, id: Text, report: Evidence) {
     status: Text = if report.dismissed_by is none { "standing" } else { "dismissed" }
@@ -44,8 +44,7 @@ pub BallotIndexes is store.Indexes<Text, Ballot> {
 }
 
 // Any number of challenges may be pending, so `last_vote` lets a report visit only those that it
-// reopens. A decided one's key moves to `final_vote`, for the same reason as a dismissed report
-// keeps one.
+// reopens. Nothing reads `final_vote`, but it's needed (see reserve.stet).
 pub data ChallengeIndexes {
   status: store.Index<Text>,
   last_vote: store.Index<Moment>,
@@ -80,7 +79,7 @@ pub type State {
   // too.
   pub readonly challenge_reasons: store.Table<Text, Prose> = store.Table(),
   pub readonly challenge_votes: store.Table<(Text, Text), Vote> = store.Table(),  // Like `votes`.
-  // A change that adds no row may use a full store's reserve, so a withdrawal adds one here.
+  // Nothing reads this, but it's needed (see reserve.stet).
   challenge_withdrawals: store.Table<Text, Moment> = store.Table(),
   // For each report that has been challenged, the id of its latest challenge.
   last_challenges: store.Table<Text, Text> = store.Table(),

@@ -190,7 +190,7 @@ fn State.reopen_stale_challenges(edit self, report_id: Str, observed_at: Moment,
   }
 }
 
-// This saves only the challenges that lose a vote, so that a full store can still start.
+// This saves only the challenges that lose a vote (see reserve.stet).
 fn State.drop_lapsed_challenge_votes(edit self) {
   claim every id: Text {
     has_lapsed((old @challenges).row(id), @challenges.row(id), @policy)
