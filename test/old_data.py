@@ -14,127 +14,71 @@ and voted for it, and it was superseded when Ann and Bo carried advisory.
 data/split_votes.tar.gz is from before a motion had a second version. Late evidence reopened a ballot
 for warning and a challenge. On each, Cy then voted against, and Ann in favor.
 """
-import http.client
-import json
-import os
-import subprocess
 import tarfile
+from datetime import datetime
 from pathlib import Path
 
+from observatory import call, expect, file_unrest, first_start, get, serving, vote
+
 SAVED = Path(__file__).parent / "data"
-SETTINGS = {
-    "OBSERVER_TOKENS": "olga:olga-example-token",
-    "SCIENTIST_TOKENS": "ann:ann-example-token,bo:bo-example-token,cy:cy-example-token",
-    "QUORUM": "2",
-    "QUIET_PERIOD": "1h",
-}
 
 
-def call(path, body=None, name="olga", status=None):
-    connection = http.client.HTTPConnection("127.0.0.1", int(os.environ["PORT"]), timeout=60)
-    headers = {"authorization": f"Bearer {name}-example-token", "content-type": "application/json"}
-    connection.request("POST" if body else "GET", path, body and json.dumps(body), headers)
-    reply = connection.getresponse()
-    answer = json.load(reply)
-    connection.close()
-    assert status in (None, reply.status), answer
-    return answer
-
-
-def downgrade():
-    [ballot] = call("/ballots/pending")["ballots"]
-    return ballot["round"], ballot["in_favor"], ballot["reopened_by"]
-
-
-def unpack(folder, saved="at_warning.tar.gz"):
-    with tarfile.open(SAVED / saved) as archive:
+def unpack(saved, folder):
+    with tarfile.open(SAVED / f"{saved}.tar.gz") as archive:
         archive.extractall(folder)
-    return os.environ | SETTINGS | {"DATA": folder}
+    return folder
 
 
-def check_opens(environment):
-    server = subprocess.Popen([os.environ["PROGRAM"]], env=environment, stdout=subprocess.PIPE)
-    try:
-        assert server.stdout.readline(), "the server didn't start"
-        assert call("/level") == {"level": "warning", "since": "2027-01-06T07:15:57.196Z"}
-        assert downgrade() == (1, 1, None)
-
-        # This doesn't predate Ann's vote, so only the rule about unrest reopens the ballot.
-        unrest = {"description": "Ash", "unrest": True, "observed_at": "2027-01-06T07:15:58Z"}
-        report = call("/evidence", unrest)
-        assert downgrade() == (2, 0, report["id"])
-    finally:
-        server.kill()
-        server.wait()
+def pending_ballot(*fields):
+    [ballot] = get("/ballots/pending")["ballots"]
+    return tuple(ballot[field] for field in fields)
 
 
-def block():
-    [ballot] = call("/ballots/pending")["ballots"]
-    return ballot["blocked_by"], ballot["blocked_until"]
+def check_at_warning():
+    assert get("/level") == {"level": "warning", "since": "2027-01-06T07:15:57.196Z"}
+    assert pending_ballot("round", "in_favor", "reopened_by") == (1, 1, None)
+
+    # This doesn't predate Ann's vote, so only the rule about unrest reopens the ballot.
+    unrest = file_unrest(datetime.fromisoformat("2027-01-06T07:15:58+00:00"))
+    assert pending_ballot("round", "in_favor", "reopened_by") == (2, 0, unrest)
 
 
-def check_dismisses(environment):
-    server = subprocess.Popen([os.environ["PROGRAM"]], env=environment, stdout=subprocess.PIPE)
-    try:
-        assert server.stdout.readline(), "the server didn't start"
-        c, b, a = call("/evidence")["evidence"]
-        assert all(report["challenged_by"] is report["dismissed_by"] is None for report in [a, b, c])
-        assert block() == (b["id"], "2126-12-12T10:00:00.000Z")
+with serving(DATA=unpack("at_warning", "plain")):
+    check_at_warning()
 
-        challenge = call("/challenges", {"evidence": [b["id"]], "reason": "A cloud"})["id"]
-        for name in ["ann", "bo"]:
-            call(f"/challenges/{challenge}/votes", {"round": 1, "in_favor": True}, name)
-        assert call("/evidence")["evidence"] == [c, b | {"dismissed_by": challenge}, a]
-        assert block() == (c["id"], "2126-12-12T09:45:00.000Z")
-    finally:
-        server.kill()
-        server.wait()
+with serving(DATA=unpack("at_warning", "data_there"), DATA_THERE="1"):
+    check_at_warning()
 
-
-def check_stays_superseded(environment):
-    server = subprocess.Popen([os.environ["PROGRAM"]], env=environment, stdout=subprocess.PIPE)
-    try:
-        assert server.stdout.readline(), "the server didn't start"
-        warning, advisory = call("/ballots")["ballots"]
-        assert (warning["status"], advisory["status"]) == ("superseded", "carried")
-        refused = call(f"/ballots/{warning['id']}/votes", {"round": 1, "in_favor": True}, "bo", 409)
-        assert refused["error"] == "decided", refused
-
-        again = call("/ballots", {"level": "warning", "reason": "Ash plume"}, "bo", 201)
-        assert (again["status"], again["from_level"], again["votes"]) == ("pending", "advisory", [])
-        assert call("/ballots")["ballots"] == [again, warning, advisory]
-    finally:
-        server.kill()
-        server.wait()
-
-
-def check_keeps_votes(environment):
-    server = subprocess.Popen([os.environ["PROGRAM"]], env=environment, stdout=subprocess.PIPE)
-    try:
-        assert server.stdout.readline(), "the server didn't start"
-        late, _ = call("/evidence")["evidence"]
-        for kind in ["ballots", "challenges"]:
-            [motion] = call(f"/{kind}/pending")[kind]
-            assert (motion["round"], motion["reopened_by"]) == (2, late["id"])
-            votes = [(vote["scientist"], vote["in_favor"]) for vote in motion["votes"]]
-            assert votes == [("cy", False), ("ann", True)]
-            voted = call(f"/{kind}/{motion['id']}/votes", {"round": 2, "in_favor": True}, "bo", 200)
-            assert voted["status"] == "carried"
-    finally:
-        server.kill()
-        server.wait()
-
-
-check_keeps_votes(unpack("split", "split_votes.tar.gz"))
-check_stays_superseded(unpack("superseded", "superseded_raise.tar.gz"))
+assert first_start(DATA=unpack("at_warning", "first_start")) == 2
+with serving(DATA="first_start"):
+    check_at_warning()
 
 # The saved reports have to be in the quiet period whenever this runs.
-check_dismisses(unpack("reports", "three_reports.tar.gz") | {"QUIET_PERIOD": "100y"})
+with serving(DATA=unpack("three_reports", "reports"), QUIET_PERIOD="100y"):
+    c, b, a = get("/evidence")["evidence"]
+    assert all(report["challenged_by"] is report["dismissed_by"] is None for report in [a, b, c])
+    assert pending_ballot("blocked_by", "blocked_until") == (b["id"], "2126-12-12T10:00:00.000Z")
 
-check_opens(unpack("plain"))
-check_opens(unpack("data_there") | {"DATA_THERE": "1"})
+    doubt = expect(201, call("olga", "/challenges", {"evidence": [b["id"]], "reason": "A cloud"}))
+    for name in ["ann", "bo"]:
+        expect(200, vote(name, f"/challenges/{doubt['id']}"))
+    assert get("/evidence")["evidence"] == [c, b | {"dismissed_by": doubt["id"]}, a]
+    assert pending_ballot("blocked_by", "blocked_until") == (c["id"], "2126-12-12T09:45:00.000Z")
 
-environment = unpack("first_start")
-refused = subprocess.run([os.environ["PROGRAM"]], env=environment | {"FIRST_START": "1"}, timeout=60)
-assert refused.returncode == 2, refused
-check_opens(environment)
+with serving(DATA=unpack("superseded_raise", "superseded")):
+    warning, advisory = get("/ballots")["ballots"]
+    assert (warning["status"], advisory["status"]) == ("superseded", "carried")
+    assert expect(409, vote("bo", f"/ballots/{warning['id']}"))["error"] == "decided"
+
+    again = expect(201, call("bo", "/ballots", {"level": "warning", "reason": "Ash plume"}))
+    assert (again["status"], again["from_level"], again["votes"]) == ("pending", "advisory", [])
+    assert get("/ballots")["ballots"] == [again, warning, advisory]
+
+with serving(DATA=unpack("split_votes", "split")):
+    late, _ = get("/evidence")["evidence"]
+    for kind in ["ballots", "challenges"]:
+        [motion] = get(f"/{kind}/pending")[kind]
+        assert (motion["round"], motion["reopened_by"]) == (2, late["id"])
+        votes = [(cast["scientist"], cast["in_favor"]) for cast in motion["votes"]]
+        assert votes == [("cy", False), ("ann", True)]
+        assert expect(200, vote("bo", f"/{kind}/{motion['id']}", round=2))["status"] == "carried"
