@@ -130,7 +130,7 @@ test "a dismissal erases nothing, and leaves ballots and other challenges as the
   })
 }
 
-// This shortage leaves no reserve even for a raise, so test/many_reports.py tries a real one too.
+// This shortage leaves no reserve even for a raise, so test/full_store.py tries a real one too.
 test "a full store doesn't take a change to a challenge for a removal" {
   size = each(1, 200)
   with_level("watch", ten => {

@@ -1,14 +1,34 @@
 #!/usr/bin/env python3
-"""Has many scientists vote on the built server, once reports have filled its memory."""
+"""Tries what may use the reserve and what may not, once reports have filled the server's memory.
+
+src/reserve.stet explains the reserve.
+"""
 import shutil
+import time
 
 from observatory import (
-    HUNDRED, expect, fill_store, get, level, on_duty, open_ballot, serving, serving_new, vote,
+    HUNDRED, LONGEST_TEXT, call, expect, file_unrest, from_now, get, level, on_duty, open_ballot,
+    open_challenge, report, serving, serving_new, vote, vote_at_once,
 )
 
 
 def settings(folder, scientists, quorum, memory="80M"):
     return {"DATA": folder, "STET_MEMORY": memory} | on_duty(scientists, quorum)
+
+
+def fill_store(unrest=False):
+    """Files reports that predate no vote, until not even the shortest fits."""
+    for description in [LONGEST_TEXT, "a"]:
+        refused_in_a_row = 0
+        for _ in range(50_000):
+            status, _ = report(from_now(minutes=1), unrest, description)
+            assert status in (201, 507), status
+            refused_in_a_row = refused_in_a_row + 1 if status == 507 else 0
+            if refused_in_a_row == 30:
+                break
+            if refused_in_a_row:
+                time.sleep(0.01)  # A little memory may be freed after the first is refused.
+        assert refused_in_a_row == 30
 
 
 def all_vote(names, ballot, in_favor=True):
@@ -22,7 +42,35 @@ def tally(ballot):
     return shown["status"], shown["in_favor"], shown["against"]
 
 
-# Filling a store is slow, so each case tops up a copy of this one.
+# The scientists can still raise the level after a flood of unrest.
+with serving_new(**settings("flooded", HUNDRED, 3)):
+    warning = open_ballot(HUNDRED[0], "warning", LONGEST_TEXT)
+    all_vote(HUNDRED[:1], warning)
+    fill_store(unrest=True)
+    assert vote_at_once(HUNDRED[:3], open_ballot(HUNDRED[0], "watch", "Ash plume")) == [200] * 3
+    assert level() == "watch"
+
+    # So can a raise that has outlasted another.
+    fill_store(unrest=True)
+    assert vote_at_once(HUNDRED[1:3], warning) == [200] * 2
+    assert level() == "warning"
+
+# The reserve is there for a raise, and not for a challenge.
+with serving_new(**settings("refused", ["ann", "bo", "cy"], 2)):
+    ids = [file_unrest(from_now()) for _ in range(2)]
+    pending = open_challenge("olga", ids[:1])
+    all_vote(["ann"], pending)
+
+    for name, path, body, status in [
+        ("ann", "/challenges", {"evidence": ids[1:], "reason": "A cloud"}, 507),
+        ("bo", f"{pending}/votes", {"round": 1, "in_favor": True}, 507),
+        ("olga", f"{pending}/withdraw", {}, 507),
+        ("ann", "/ballots", {"level": "warning", "reason": "Ash plume"}, 201),
+    ]:
+        fill_store()
+        expect(status, call(name, path, body))
+
+# Filling a store is slow, so each case of a raise with many voters tops up a copy of this one.
 with serving_new(**settings("full", HUNDRED, 60)):
     fill_store()
 

@@ -1,5 +1,5 @@
 #!/usr/bin/env python3
-"""Files 20,000 reports on the built server, and has them all dismissed. Then fills a store.
+"""Files 20,000 reports on the built server, and has them all dismissed.
 
 For the worst case, in which one report reopens 20,000 challenges, set CHALLENGE_SIZE=1.
 """
@@ -8,8 +8,7 @@ import time
 from datetime import timedelta
 
 from observatory import (
-    LONGEST_TEXT, at_once, call, expect, file_unrest, fill_store, from_now, get, open_challenge,
-    serving_new, vote,
+    LONGEST_TEXT, at_once, expect, file_unrest, from_now, get, open_challenge, serving_new, vote,
 )
 
 REPORTS = 20_000
@@ -43,18 +42,3 @@ with serving_new(QUIET_PERIOD="72h"):
     assert statuses_after_votes("ann", challenges, round=2) == {"pending"}
     assert statuses_after_votes("bo", challenges, round=2) == {"carried"}
     assert blocked_by() == genuine
-
-with serving_new(DATA="full", STET_MEMORY="80M"):
-    ids = [file_unrest(now) for _ in range(2)]
-    pending = open_challenge("olga", ids[:1])
-    expect(200, vote("ann", pending))
-
-    # The reserve is there for a raise, and not for a challenge.
-    for name, path, body, status in [
-        ("ann", "/challenges", {"evidence": ids[1:], "reason": "A cloud"}, 507),
-        ("bo", f"{pending}/votes", {"round": 1, "in_favor": True}, 507),
-        ("olga", f"{pending}/withdraw", {}, 507),
-        ("ann", "/ballots", {"level": "warning", "reason": "Ash plume"}, 201),
-    ]:
-        fill_store()
-        expect(status, call(name, path, body))

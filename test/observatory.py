@@ -6,7 +6,6 @@ import http.client
 import json
 import os
 import subprocess
-import time
 from concurrent.futures import ThreadPoolExecutor
 from contextlib import contextmanager
 from datetime import datetime, timedelta, timezone
@@ -121,16 +120,6 @@ def vote(name, motion, round=1, in_favor=True):
     return call(name, f"{motion}/votes", {"round": round, "in_favor": in_favor})
 
 
-def fill_store(unrest=False):
-    """Files reports that predate no vote, until not even the shortest fits."""
-    for description in [LONGEST_TEXT, "a"]:
-        refused_in_a_row = 0
-        for _ in range(50_000):
-            status, _ = report(from_now(minutes=1), unrest, description)
-            assert status in (201, 507), status
-            refused_in_a_row = refused_in_a_row + 1 if status == 507 else 0
-            if refused_in_a_row == 30:
-                break
-            if refused_in_a_row:
-                time.sleep(0.01)  # A little memory may be freed after the first is refused.
-        assert refused_in_a_row == 30
+def vote_at_once(names, ballot, round=1):
+    """Returns the statuses."""
+    return at_once(lambda name: vote(name, ballot, round)[0], names)

@@ -1,8 +1,8 @@
 #!/usr/bin/env python3
-"""Runs the built server: the largest inputs, many callers at once, a kill and a full store."""
+"""Runs the built server: the largest inputs, many callers at once, and a kill."""
 from observatory import (
-    HUNDRED, LONGEST_TEXT, at_once, expect, fill_store, from_now, get, level, on_duty, open_ballot,
-    report, serving, serving_new, vote,
+    HUNDRED, LONGEST_TEXT, at_once, expect, from_now, get, level, on_duty, open_ballot, report,
+    serving, serving_new, vote, vote_at_once,
 )
 
 QUORUM = 60
@@ -21,11 +21,6 @@ def every_row(path, field):
 
 def open_longest_ballot(to):
     return open_ballot(HUNDRED[0], to, LONGEST_TEXT)
-
-
-def vote_at_once(names, ballot, round=1):
-    """Returns the statuses."""
-    return at_once(lambda name: vote(name, ballot, round)[0], names)
 
 
 def file_longest_unrest(hours_ago):
@@ -63,17 +58,3 @@ with serving(**SETTINGS) as server:
 
     server.terminate()
     assert server.wait(timeout=30) == 0, "the server didn't stop cleanly"
-
-with serving_new(DATA="full", STET_MEMORY="80M", **on_duty(HUNDRED, 3)):
-    warning = open_longest_ballot("warning")
-    expect(200, vote(HUNDRED[0], warning))
-
-    # The scientists can still raise the level in a full store.
-    fill_store(unrest=True)
-    assert vote_at_once(HUNDRED[:3], open_ballot(HUNDRED[0], "watch", "Ash plume")) == [200] * 3
-    assert level() == "watch"
-
-    # So can a raise that has outlasted another.
-    fill_store(unrest=True)
-    assert vote_at_once(HUNDRED[1:3], warning) == [200] * 2
-    assert level() == "warning"
