@@ -55,25 +55,33 @@ with serving_new(**settings("flooded", HUNDRED, 3)):
     assert vote_at_once(HUNDRED[1:3], warning) == [200] * 2
     assert level() == "warning"
 
-# The reserve is there for a raise, and not for a challenge.
-with serving_new(**settings("refused", ["ann", "bo", "cy"], 2)):
-    ids = [file_unrest(from_now()) for _ in range(2)]
-    pending = open_challenge("olga", ids[:1])
-    all_vote(["ann"], pending)
-
-    for name, path, body, status in [
-        ("ann", "/challenges", {"evidence": ids[1:], "reason": "A cloud"}, 507),
-        ("bo", f"{pending}/votes", {"round": 1, "in_favor": True}, 507),
-        ("olga", f"{pending}/withdraw", {}, 507),
-        ("ann", "/ballots", {"level": "warning", "reason": "Ash plume"}, 201),
-    ]:
-        fill_store()
-        expect(status, call(name, path, body))
-
-# Filling a store is slow, so each case of a raise with many voters tops up a copy of this one.
+# Filling a store is slow, so each case below tops up a copy of this one.
 with serving_new(**settings("full", HUNDRED, 60)):
     fill_store()
 
+# A downgrade and a challenge don't get the reserve, even if they began while there was room.
+with serving(**settings(shutil.copytree("full", "refused"), ["ann", "bo", "cy"], 2, memory="160M")):
+    all_vote(["ann", "bo"], open_ballot("ann", "advisory"))
+    doubted, other = [file_unrest(from_now(hours=-2)) for _ in range(2)]
+    normal, watch = open_ballot("ann", "normal"), open_ballot("ann", "watch")
+    doubt = open_challenge("olga", [doubted])
+    for motion in [normal, doubt]:
+        all_vote(["ann"], motion)
+
+# About once a second, each core frees a little memory, and a store that's only just full then has
+# room for any change. So this has one core, and votes on a raise take it well into its reserve.
+with serving(**settings("refused", ["ann", "bo", "cy"], 2), STET_CORES="1"):
+    fill_store()
+    all_vote(["ann"] * 2000, watch)
+
+    expect(507, vote("bo", normal))
+    assert (level(), tally(normal)) == ("advisory", ("pending", 1, 0))
+    expect(507, call("ann", "/challenges", {"evidence": [other], "reason": "A cloud"}))
+    expect(507, vote("bo", doubt))
+    expect(507, call("olga", f"{doubt}/withdraw", {}))
+    open_ballot("ann", "warning", "Ash plume")  # The reserve isn't used up.
+
+# A raise carries with its 65th voter, and that outlasts a restart.
 with serving(**settings(shutil.copytree("full", "sixty"), HUNDRED, 60)):
     warning = open_ballot(HUNDRED[0], "warning")
     fill_store()
@@ -81,16 +89,8 @@ with serving(**settings(shutil.copytree("full", "sixty"), HUNDRED, 60)):
     all_vote(HUNDRED[5:65], warning)
     assert (level(), tally(warning)) == ("warning", ("carried", 60, 5))
 
-# That outlasts a restart. A downgrade that begins while there's room doesn't get the reserve.
 with serving(**settings("sixty", HUNDRED, 2, memory="160M")):
     assert (level(), tally(warning)) == ("warning", ("carried", 60, 5))
-    normal = open_ballot(HUNDRED[0], "normal")
-    all_vote(HUNDRED[:1], normal)
-
-with serving(**settings("sixty", HUNDRED, 2)):
-    fill_store()
-    expect(507, vote(HUNDRED[1], normal))
-    assert (level(), tally(normal)) == ("warning", ("pending", 1, 0))
 
 with serving(**settings(shutil.copytree("full", "unanimous"), HUNDRED, 100)):
     warning = open_ballot(HUNDRED[0], "warning")
