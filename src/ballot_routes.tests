@@ -1,8 +1,8 @@
 import time
 import server/scenarios { anonymous, day, start, wait }
 import ./observatory {
-  cast, evidence_body, listed, retryable, move_to, now, open_ballot, public_level, report, person,
-  propose, refusal, shown, tally, tokens, with_server,
+  cast, evidence_body, file_calm, file_unrest, listed, move_to, now, open_ballot, person,
+  post_report, propose, public_level, refusal, retryable, shown, tally, tokens, with_server,
 }
 
 with scenarios
@@ -40,7 +40,7 @@ test "ballots for different levels run side by side, but not two for one level" 
 
 test "the level rises with the vote that makes a quorum, and not before" {
   with_server(() => {
-    _ = report(now(), unrest: true)
+    _ = file_unrest(now())
     id = open_ballot("warning")
     for _ in 0..2 {
       first = cast("ann", id)
@@ -84,7 +84,7 @@ test "a downgrade waits for the quiet period, and then for a vote in favor" {
   with_server(() => {
     _ = move_to("watch")
     unrest = now() - 23h
-    _ = report(unrest, unrest: true)
+    _ = file_unrest(unrest)
     id = open_ballot("normal")
     _ = cast("ann", id)
     blocked = cast("bo", id)
@@ -103,7 +103,7 @@ test "late evidence of either kind reopens every pending ballot for fresh votes"
     ids = [open_ballot("watch"), open_ballot("warning")]
     for id in ids { _ = cast("ann", id) }
     wait(10m)
-    late = report(now() - 1h, unrest).text_at("id")
+    late = post_report(now() - 1h, unrest).text_at("id")
     for id in ids {
       reopened = shown(id)
       expect reopened.int_at("round") == 2 and reopened.text_at("reopened_by") == late
@@ -121,7 +121,7 @@ test "unrest that's reported late blocks a pending downgrade" {
     _ = move_to("watch")
     id = open_ballot("advisory")
     _ = cast("ann", id)
-    _ = report(now() - 23h, unrest: true)
+    _ = file_unrest(now() - 23h)
     for name in ["ann", "bo", "cy"] {
       expect cast(name, id, round: 2).text_at("status") == "pending"
     }
@@ -143,7 +143,7 @@ test "a vote from before an eruption doesn't lower the level" {
     _ = cast("ann", id)
     wait(10m)
     erupted_at = now() - 5m
-    eruption = report(erupted_at, unrest: true).text_at("id")
+    eruption = file_unrest(erupted_at)
     reopened = shown(id)
     expect tally(reopened) == "pending in round 2, 0 to 0"
     expect reopened.text_at("reopened_by") == eruption
@@ -167,7 +167,7 @@ test "unrest reopens each downgrade that has a vote for or against, and leaves a
     _ = cast("bo", advisory, in_favor: false)
     _ = cast("cy", warning)
     wait(10m)
-    _ = report(now() - 5m, unrest: true)
+    _ = file_unrest(now() - 5m)
     for id in [normal, advisory] { expect tally(shown(id)) == "pending in round 2, 0 to 0" }
     expect tally(shown(warning)) == "pending in round 1, 1 to 0"
     expect tally(cast("ann", warning)) == "carried in round 1, 2 to 0"
@@ -179,7 +179,7 @@ test "a later report of no unrest leaves a downgrade's votes standing" {
     id = open_downgrade()
     _ = cast("ann", id)
     wait(10m)
-    _ = report(now() - 5m, unrest: false)
+    _ = file_calm(now() - 5m)
     expect tally(cast("bo", id)) == "carried in round 1, 2 to 0"
   })
 }
@@ -187,7 +187,7 @@ test "a later report of no unrest leaves a downgrade's votes standing" {
 test "unrest adds no round to a downgrade without votes, and only one if it's late too" {
   with_server(() => {
     id = open_downgrade()
-    _ = report(now(), unrest: true)
+    _ = file_unrest(now())
     expect tally(shown(id)) == "pending in round 1, 0 to 0"
 
     wait(20m)
@@ -195,7 +195,7 @@ test "unrest adds no round to a downgrade without votes, and only one if it's la
     expect tally(shown(id)) == "pending in round 1, 2 to 0"
 
     wait(10m)
-    _ = report(now() - 20m, unrest: true)
+    _ = file_unrest(now() - 20m)
     expect tally(shown(id)) == "pending in round 2, 0 to 0"
 
     wait(10m)
@@ -213,7 +213,7 @@ test "unrest that's dated ahead voids the votes before it was filed, and not tho
     id = open_downgrade()
     _ = cast("ann", id)
     wait(1m)
-    _ = report(now() + 3m, unrest: true)
+    _ = file_unrest(now() + 3m)
     expect tally(shown(id)) == "pending in round 2, 0 to 0"
     start([])
     expect tally(shown(id)) == "pending in round 2, 0 to 0"
@@ -233,7 +233,7 @@ test "unrest from a clock that's six minutes fast stops a downgrade, and leaves 
     for id in [normal, warning] { _ = cast("ann", id) }
 
     wait(5m)
-    filed = report(now() + 6m, unrest: true)
+    filed = post_report(now() + 6m, unrest: true)
     expect filed.status() == 201 and filed.is_time_near("reported_at", 0s)
     arrived_at = time.parse(filed.text_at("reported_at")) else panic("that's a time")
     expect filed.text_at("observed_at") == "{arrived_at}"
@@ -275,7 +275,7 @@ test "late evidence leaves a decided ballot alone, and counts against the next" 
     _ = move_to("warning")
     decided = move_to("watch")
     was = shown(decided).body
-    _ = report(now() - 1h, unrest: true)
+    _ = file_unrest(now() - 1h)
     expect shown(decided).body == was and public_level() == "watch"
 
     next = open_ballot("normal")
@@ -289,7 +289,7 @@ test "a vote that no longer counts stays on record" {
     id = open_ballot("watch")
     _ = cast("ann", id, in_favor: false)
     _ = cast("ann", id)
-    _ = report(now() - 1h, unrest: false)
+    _ = file_calm(now() - 1h)
     _ = cast("bo", id, round: 2)
 
     record = person("olga").get("/ballots/{id}/votes")
@@ -414,7 +414,7 @@ test "a new quiet period applies to a pending downgrade, from its next vote" {
     start(["QUIET_PERIOD=1h"])
     _ = move_to("watch")
     happened_at = now() - 2h
-    a = report(happened_at, unrest: true).text_at("id")
+    a = file_unrest(happened_at)
     id = open_ballot("normal")
     expect cast("ann", id).json_at("blocked_until") == "null"
 
@@ -438,7 +438,7 @@ test "a lost vote doesn't come back with its scientist, and no evidence is late 
     expect shown(id).json_at("votes") == "[]"
     expect listed(person("olga").get("/ballots/{id}/votes"), "votes", "scientist") == ["cy"]
 
-    expect report(now() - 1h, unrest: false).status() == 201
+    expect post_report(now() - 1h, unrest: false).status() == 201
     expect tally(shown(id)) == "pending in round 1, 0 to 0"
     expect tally(cast("ann", id)) == "pending in round 1, 1 to 0"
     expect tally(cast("cy", id)) == "carried in round 1, 2 to 0"

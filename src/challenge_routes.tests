@@ -2,9 +2,9 @@ import json
 import time
 import server/scenarios { anonymous, start, wait }
 import ./observatory {
-  cast, cast_on_challenge, dismiss, open_ballot, shown, tokens, withdraw_challenge, challenge,
-  challenge_body, filed, now, open_challenge, person, refusal, shown_challenge, standing, tally,
-  unrest, with_server,
+  cast, cast_on_challenge, challenge, challenge_body, dismiss, file_calm, file_unrest, now,
+  open_ballot, open_challenge, person, refusal, shown, shown_challenge, standing, tally, tokens,
+  with_server, withdraw_challenge,
 }
 
 with scenarios
@@ -12,7 +12,7 @@ with scenarios
 test "a challenge shows who doubts which reports, and opening it isn't a vote" {
   (name, role) = each(("olga", "observer"), ("ann", "scientist"))
   with_server(() => {
-    (a, b) = (unrest(now()), filed("olga", now(), unrest: false))
+    (a, b) = (file_unrest(now()), file_calm(now()))
     opened = challenge(name, [b, a])
     expect opened.status() == 201 and tally(opened) == "pending in round 1, 0 to 0"
     expect opened.json_at("evidence") == json.encode([b, a]) and opened.text_at("reason") == "cloud"
@@ -32,7 +32,7 @@ test "a challenge shows who doubts which reports, and opening it isn't a vote" {
 
 test "a challenge names up to 200 reports, and has a ballot's limits on its reason" {
   with_server(() => {
-    ids = List.filled_by(201, _ => unrest(now()))
+    ids = List.filled_by(201, _ => file_unrest(now()))
     expect challenge("olga", ids).status() == 400
     for (reason, status) in [(" ", 400), ("a".repeat(4_001), 400), ("a".repeat(4_000), 201)] {
       expect person("olga").post("/challenges", challenge_body(ids[..200], reason)).status()
@@ -52,7 +52,7 @@ test "an id that no report could have is unknown" {
 test "challenges are listed in pages, and apart from ballots" {
   path = each("/challenges", "/challenges/pending")
   with_server(() => {
-    ids = List.filled_by(3, _ => open_challenge([unrest(now())]))
+    ids = List.filled_by(3, _ => open_challenge([file_unrest(now())]))
     first = person("omar").get("{path}?limit=2")
     expect first.int_at("challenges.size") == 2
     expect first.text_at("challenges.0.id") == ids[2] and first.text_at("challenges.1.id") == ids[1]
@@ -68,7 +68,7 @@ test "challenges are listed in pages, and apart from ballots" {
 
 test "a challenge gets the first refusal that applies to any of its ids, and changes nothing" {
   with_server(() => {
-    (a, b, c) = (unrest(now()), unrest(now()), filed("omar", now(), unrest: true))
+    (a, b, c) = (file_unrest(now()), file_unrest(now()), file_unrest(now(), observer: "omar"))
     _ = dismiss([a])
     pending = open_challenge([b])
     expect challenge("olga", []).status() == 400 and challenge("olga", [b, b]).status() == 400
@@ -85,15 +85,15 @@ test "a challenge gets the first refusal that applies to any of its ids, and cha
 
 test "evidence reopens a challenge if it's of unrest, or predates a vote" {
   with_server(() => {
-    id = open_challenge([unrest(now())])
+    id = open_challenge([file_unrest(now())])
     wait(5m)
     _ = cast_on_challenge("ann", id)
     wait(5m)
-    _ = filed("omar", now() - 2m, unrest: false)
+    _ = file_calm(now() - 2m, observer: "omar")
     expect tally(shown_challenge(id)) == "pending in round 1, 1 to 0"
 
     wait(5m)
-    c = filed("omar", now() - 3m, unrest: true)
+    c = file_unrest(now() - 3m, observer: "omar")
     expect tally(shown_challenge(id)) == "pending in round 2, 0 to 0"
     expect shown_challenge(id).text_at("reopened_by") == c
     expect refusal(cast_on_challenge("bo", id, round: 1)) == "409 wrong_round"
@@ -101,7 +101,7 @@ test "evidence reopens a challenge if it's of unrest, or predates a vote" {
     wait(5m)
     _ = cast_on_challenge("ann", id, round: 2)
     wait(5m)
-    _ = filed("omar", now() - 7m, unrest: false)
+    _ = file_calm(now() - 7m, observer: "omar")
     expect tally(shown_challenge(id)) == "pending in round 3, 0 to 0"
     expect person("olga").get("/challenges/{id}/votes").int_at("votes.size") == 2
   })
@@ -109,23 +109,23 @@ test "evidence reopens a challenge if it's of unrest, or predates a vote" {
 
 test "a report reopens each challenge whose latest vote it predates, and none without votes" {
   with_server(() => {
-    ids = List.filled_by(3, _ => open_challenge([unrest(now())]))
+    ids = List.filled_by(3, _ => open_challenge([file_unrest(now())]))
     for id in ids[..2] { _ = cast_on_challenge("ann", id) }
     wait(10m)
     latest = cast_on_challenge("bo", ids[0], in_favor: false).text_at("votes.1.cast_at")
     voted_at = time.parse(latest) else panic("a vote has a time")
-    _ = filed("omar", voted_at, unrest: false)
+    _ = file_calm(voted_at, observer: "omar")
     expect ids.map(id => shown_challenge(id).int_at("round")) == [1, 1, 1]
-    _ = filed("omar", voted_at - 1us, unrest: false)
+    _ = file_calm(voted_at - 1us, observer: "omar")
     expect ids.map(id => shown_challenge(id).int_at("round")) == [2, 1, 1]
-    _ = unrest(now() + 5m)
+    _ = file_unrest(now() + 5m)
     expect ids.map(id => shown_challenge(id).int_at("round")) == [2, 2, 1]
   })
 }
 
 test "a report still blocks once its challenge is rejected, and can be challenged again" {
   with_server(() => {
-    a = unrest(now())
+    a = file_unrest(now())
     first = open_challenge([a])
     for _ in 0..2 {
       expect tally(cast_on_challenge("ann", first)) == "pending in round 1, 1 to 0"
@@ -151,7 +151,7 @@ test "a challenge is withdrawn in the role that it was opened in" {
   (proposer, namesake) = each(("ann", "field"), ("field", "ann"))
   with_server(() => {
     start(["OBSERVER_TOKENS={tokens(["olga"])},ann:field-0123456789abcdef"])
-    id = challenge(proposer, [filed("field", now(), unrest: true)]).text_at("id")
+    id = challenge(proposer, [file_unrest(now(), observer: "field")]).text_at("id")
     expect refusal(cast_on_challenge("field", id)) == "403 not_a_scientist"
     expect refusal(withdraw_challenge(namesake, id)) == "403 not_the_proposer"
     expect withdraw_challenge(proposer, id).text_at("status") == "withdrawn"
@@ -160,7 +160,7 @@ test "a challenge is withdrawn in the role that it was opened in" {
 
 test "a ballot's id isn't a challenge's, or the other way around" {
   with_server(() => {
-    (ballot, id) = (open_ballot("watch"), open_challenge([unrest(now())]))
+    (ballot, id) = (open_ballot("watch"), open_challenge([file_unrest(now())]))
     expect refusal(cast_on_challenge("ann", ballot)) == "404 not_found"
     expect withdraw_challenge("ann", ballot).text_at("message") == "There is no such challenge."
     expect person("ann").get("/challenges/{ballot}/votes").status() == 404
@@ -171,7 +171,7 @@ test "a ballot's id isn't a challenge's, or the other way around" {
 
 test "new settings apply to a pending challenge from its next vote, and never to a decided one" {
   with_server(() => {
-    (decided, id) = (open_challenge([unrest(now())]), open_challenge([unrest(now())]))
+    (decided, id) = (open_challenge([file_unrest(now())]), open_challenge([file_unrest(now())]))
     for voted in [decided, id] { _ = cast_on_challenge("cy", voted) }
     was = withdraw_challenge("olga", decided).body
     _ = cast_on_challenge("ann", id, in_favor: false)
@@ -179,7 +179,7 @@ test "new settings apply to a pending challenge from its next vote, and never to
     start(["SCIENTIST_TOKENS={tokens(["ann", "bo", "di"])}", "QUORUM=3"])
     expect tally(shown_challenge(id)) == "pending in round 1, 0 to 1"
     expect tally(cast_on_challenge("bo", id)) == "rejected in round 1, 1 to 1"
-    _ = unrest(now() - 1h)
+    _ = file_unrest(now() - 1h)
     expect shown_challenge(decided).body == was
   })
 }

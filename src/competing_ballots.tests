@@ -1,8 +1,8 @@
 // What happens to the pending ballots when another carries.
 import server/scenarios { anonymous, start, wait }
 import ./observatory {
-  cast, filed, move_to, now, open_ballot, person, propose, public_level, refusal, shown, tally,
-  tokens, unrest, with_server,
+  cast, file_calm, file_unrest, move_to, now, open_ballot, person, propose, public_level, refusal,
+  shown, tally, tokens, with_server,
 }
 
 with scenarios
@@ -86,7 +86,7 @@ test "a raise that the level has passed can't lower it during unrest" {
     _ = cast("cy", watch)
     _ = move_to("advisory")
     wait(5m)
-    _ = unrest(now())
+    _ = file_unrest(now())
     carry(warning)
     expect shown(watch).text_at("status") == "superseded"
     expect refusal(cast("bo", watch)) == "409 decided" and public_level() == "warning"
@@ -103,13 +103,13 @@ test "only evidence that predates a vote reopens a raise that stayed open" {
     (advisory, warning) = carry_advisory_first()
     decided = shown(advisory).body
     wait(5m)
-    _ = unrest(ten + 2m)
+    _ = file_unrest(ten + 2m)
     kept = shown(warning)
     expect tally(kept) == "pending in round 1, 1 to 0"
     expect kept.json_at("blocked_until") == "null" and kept.json_at("blocked_by") == "null"
 
     wait(5m)
-    late = filed("olga", ten - 5m, unrest: false)
+    late = file_calm(ten - 5m)
     expect tally(shown(warning)) == "pending in round 2, 0 to 0"
     expect shown(warning).text_at("reopened_by") == late and shown(advisory).body == decided
 
@@ -124,7 +124,7 @@ test "a raise that was reopened keeps its round, and the report that began it" {
   with_short_quiet(() => {
     warning = open_ballot("warning")
     _ = cast("cy", warning)
-    late = unrest(now() - 5m)
+    late = file_unrest(now() - 5m)
     was = cast("cy", warning, round: 2)
     expect was.text_at("reopened_by") == late
     _ = move_to("advisory")
@@ -194,7 +194,7 @@ test "a raise outlasts moves both ways, even a raise to below where it was propo
       expect shown(warning).body == was
     }
 
-    _ = unrest(now())
+    _ = file_unrest(now())
     expect tally(cast("bo", warning)) == "carried in round 1, 2 to 0"
   })
 }

@@ -3,9 +3,9 @@ import json
 import runtime
 import server/scenarios { Reply, start, wait }
 import ./observatory {
-  cast, cast_on_challenge, challenge, dismiss, filed, move_to, now, open_ballot, open_challenge,
-  person, public_level, shown, shown_challenge, standing, tally, tokens, unrest, with_server,
-  withdraw_challenge,
+  cast, cast_on_challenge, challenge, dismiss, file_calm, file_unrest, move_to, now, open_ballot,
+  open_challenge, person, public_level, shown, shown_challenge, standing, tally, tokens,
+  with_server, withdraw_challenge,
 }
 
 with scenarios
@@ -32,7 +32,7 @@ fn downgrades_block() -> Text { block(policy(), "downgrades_") }
 
 test "a dismissal shortens the wait, and the downgrade still needs a vote after that" {
   with_level("warning", ten => {
-    (a, b) = (unrest(ten - 30m), unrest(ten))
+    (a, b) = (file_unrest(ten - 30m), file_unrest(ten))
     wait(5m)
     ballot = open_ballot("normal")
     for name in ["ann", "bo"] { _ = cast(name, ballot) }
@@ -62,7 +62,7 @@ test "votes that a dismissed report cleared don't come back" {
     ballot = open_ballot("normal")
     _ = cast("ann", ballot)
     wait(10m)
-    (a, b) = (unrest(ten + 5m), unrest(ten + 6m))
+    (a, b) = (file_unrest(ten + 5m), file_unrest(ten + 6m))
     id = challenge("cy", [a, b]).text_at("id")
     wait(5m)
     for name in ["cy", "bo"] { _ = cast_on_challenge(name, id) }
@@ -78,7 +78,7 @@ test "votes that a dismissed report cleared don't come back" {
 
 test "reports that tie are dismissed one by one, and one that's filed again counts again" {
   with_level("warning", ten => {
-    (a, b) = (unrest(ten), filed("omar", ten, unrest: true))
+    (a, b) = (file_unrest(ten), file_unrest(ten, observer: "omar"))
     expect downgrades_block() == "{b} until {ten + 1h}"
     id = challenge("omar", [b]).text_at("id")
     for name in ["ann", "bo"] { _ = cast_on_challenge(name, id) }
@@ -87,14 +87,14 @@ test "reports that tie are dismissed one by one, and one that's filed again coun
     expect downgrades_block() == "null until null"
 
     wait(30m)
-    c = unrest(ten)
+    c = file_unrest(ten)
     expect downgrades_block() == "{c} until {ten + 1h}"
   })
 }
 
 test "a challenge outlasts a ballot and a change of scientists, and a dismissal outlasts a restart" {
   with_level("watch", ten => {
-    a = unrest(ten)
+    a = file_unrest(ten)
     id = open_challenge([a])
     voted = cast_on_challenge("cy", id)
     _ = move_to("warning")
@@ -114,7 +114,7 @@ test "a challenge outlasts a ballot and a change of scientists, and a dismissal 
 
 test "a dismissal erases nothing, and leaves ballots and other challenges as they were" {
   with_level("watch", ten => {
-    (early, a, b) = (unrest(ten - 2h), unrest(ten), filed("olga", ten, unrest: false))
+    (early, a, b) = (file_unrest(ten - 2h), file_unrest(ten), file_calm(ten))
     (downgrade, raise, other) =
       (open_ballot("normal"), open_ballot("warning"), open_challenge([early]))
     for name in ["ann", "bo"] { _ = cast(name, downgrade) }
@@ -134,7 +134,7 @@ test "a dismissal erases nothing, and leaves ballots and other challenges as the
 test "a full store doesn't take a change to a challenge for a removal" {
   size = each(1, 200)
   with_level("watch", ten => {
-    ids = List.filled_by(size + 2, _ => unrest(ten))
+    ids = List.filled_by(size + 2, _ => file_unrest(ten))
     (id, unvoted) = (open_challenge(ids[2..]), open_challenge([ids[1]]))
     _ = cast_on_challenge("ann", id)
     runtime.simulate_memory_shortage(true)

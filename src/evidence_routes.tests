@@ -1,12 +1,14 @@
 import server/scenarios { anonymous, day, power_loss, start, wait }
-import ./observatory { evidence_body, listed, now, person, refusal, report, with_server }
+import ./observatory {
+  evidence_body, file_calm, listed, now, person, post_report, refusal, with_server,
+}
 
 with scenarios
 
 test "a report says who saw what, when it happened and when it arrived" {
   with_server(() => {
     observed_at = now() - day * 400
-    reply = report(observed_at, unrest: true)
+    reply = post_report(observed_at, unrest: true)
     expect reply.status() == 201
     expect reply.text_at("observer") == "olga" and reply.text_at("description") == "steam"
     expect reply.json_at("unrest") == "true"
@@ -28,7 +30,7 @@ test "a report keeps a time that's up to five minutes ahead" {
   unrest = each(true, false)
   with_server(() => {
     observed_at = now() + 5m
-    filed = report(observed_at, unrest)
+    filed = post_report(observed_at, unrest)
     expect filed.status() == 201 and filed.text_at("observed_at") == "{observed_at}"
   })
 }
@@ -36,7 +38,7 @@ test "a report keeps a time that's up to five minutes ahead" {
 test "a report of no unrest can't be dated further ahead" {
   lead = each(6m, day * 365)
   with_server(() => {
-    expect refusal(report(now() + lead, unrest: false)) == "400 in_future"
+    expect refusal(post_report(now() + lead, unrest: false)) == "400 in_future"
     expect person("ann").get("/evidence").int_at("evidence.size") == 0
   })
 }
@@ -92,7 +94,7 @@ test "a report has to be complete" {
 
 test "evidence is listed in pages, and the last to arrive is first" {
   with_server(() => {
-    ids = [1h, 2h, 3h].map(age => report(now() - age, unrest: false).text_at("id"))
+    ids = [1h, 2h, 3h].map(age => file_calm(now() - age))
     first = person("ann").get("/evidence?limit=2")
     expect first.int_at("evidence.size") == 2
     expect first.text_at("evidence.0.id") == ids[2] and first.text_at("evidence.1.id") == ids[1]
@@ -119,7 +121,7 @@ test "a report is saved once for each idempotency key, and outlasts a power fail
 
 test "a page has 50 reports unless it's asked for 1 to 200, and a bad cursor gives the first" {
   with_server(() => {
-    ids = List.filled_by(51, _ => report(now(), unrest: false).text_at("id"))
+    ids = List.filled_by(51, _ => file_calm(now()))
     olga = person("olga")
     first = olga.get("/evidence")
     expect listed(first, "evidence", "id") == ids[1..].reversed()

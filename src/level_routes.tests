@@ -1,5 +1,7 @@
 import server/scenarios { anonymous, day, start, wait }
-import ./observatory { move_to, now, open_ballot, person, report, shown, with_server }
+import ./observatory {
+  file_calm, file_unrest, move_to, now, open_ballot, person, shown, with_server,
+}
 
 with scenarios
 
@@ -27,9 +29,9 @@ test "the quiet period runs from the latest unrest, in whatever order it was rep
   with_server(() => {
     expect person("ann").get("/policy").json_at("last_unrest") == "null"
     latest = now() - 2h
-    _ = report(latest, unrest: true)
-    _ = report(latest - 1h, unrest: true)
-    _ = report(latest + 1h, unrest: false)
+    _ = file_unrest(latest)
+    _ = file_unrest(latest - 1h)
+    _ = file_calm(latest + 1h)
     policy = person("ann").get("/policy")
     expect policy.text_at("last_unrest") == "{latest}"
     expect policy.text_at("downgrades_blocked_until") == "{latest + day}"
@@ -46,9 +48,9 @@ test "what blocks is the unrest that happened last, or in a tie, was filed last"
     (downgrade, raise) = (open_ballot("normal"), open_ballot("warning"))
     latest = now() - 2h
     ids = [latest, latest, latest - 1us, latest - day * 365 * 100].map(
-      observed_at => report(observed_at, unrest: true).text_at("id")
+      observed_at => file_unrest(observed_at)
     )
-    _ = report(latest + 1h, unrest: false)
+    _ = file_calm(latest + 1h)
     expect person("ann").get("/policy").text_at("downgrades_blocked_by") == ids[1]
     expect shown(downgrade).text_at("blocked_by") == ids[1]
     for id in [decided, raise] { expect shown(id).json_at("blocked_by") == "null" }

@@ -5,9 +5,9 @@ import server/request_search
 import server/scenarios { Reply, anonymous, set_disk_fault, start }
 import server/two_worlds
 import ./observatory {
-  cast, evidence_body, move_to, now, open_ballot, person, propose, public_level, report, shown,
-  cast_on_challenge, challenge, shown_challenge, standing, tally, dismiss, withdraw_challenge,
-  open_challenge, retryable, unrest, with_server,
+  cast, cast_on_challenge, challenge, dismiss, evidence_body, file_unrest, move_to, now,
+  open_ballot, open_challenge, person, post_report, propose, public_level, retryable, shown,
+  shown_challenge, standing, tally, with_server, withdraw_challenge,
 }
 
 with scenarios
@@ -72,8 +72,10 @@ test "when unrest races a downgrade's last vote, whichever is first wins outrigh
     id = open_ballot("normal")
     _ = cast("ann", id)
     observed_at = now() + lead
-    (voted, filed) =
-      simulate(only: [], () => tasks.all(() => cast("bo", id), () => report(observed_at, true)))
+    (voted, filed) = simulate(
+      only: [],
+      () => tasks.all(() => cast("bo", id), () => post_report(observed_at, true)),
+    )
     expect filed.status() == 201
     ballot = shown(id)
     seen = (voted.status(), ballot.text_at("status"), ballot.int_at("round"), public_level())
@@ -83,7 +85,7 @@ test "when unrest races a downgrade's last vote, whichever is first wins outrigh
 
 test "when two people challenge one report at once, there's one challenge" {
   with_server(() => {
-    a = unrest(now())
+    a = file_unrest(now())
     statuses =
       simulate(only: [], () => tasks.map(["olga", "ann"], name => challenge(name, [a]).status()))
     expect statuses.sorted() == [201, 409]
@@ -93,7 +95,7 @@ test "when two people challenge one report at once, there's one challenge" {
 test "when unrest or a withdrawal races a challenge's last vote, whichever is first wins outright" {
   is_withdrawal = each(true, false)
   with_server(() => {
-    a = unrest(now())
+    a = file_unrest(now())
     id = open_challenge([a])
     _ = cast_on_challenge("ann", id)
     observed_at = now() + 1m
@@ -104,7 +106,7 @@ test "when unrest or a withdrawal races a challenge's last vote, whichever is fi
         () => if is_withdrawal {
           withdraw_challenge("olga", id)
         } else {
-          report(observed_at, true)
+          post_report(observed_at, true)
         },
       ),
     )
@@ -169,7 +171,7 @@ test "whatever fails, late unrest is saved together with its effects, or not at 
 
 test "whatever fails, a challenge dismisses all of its reports or none" {
   with_server(() => {
-    reports = [unrest(now()), unrest(now() - 1h)]
+    reports = [file_unrest(now()), file_unrest(now() - 1h)]
     id = open_challenge(reports)
     _ = cast_on_challenge("ann", id)
     (path, body) = ("/challenges/{id}/votes", `{"round":1,"in_favor":true}`)
@@ -201,8 +203,8 @@ fn set_up(name: Str) -> Customer {
   for voter in ["ann", "bo"] { _ = cast(voter, id, round: 2) }
   _ = ann.post("/ballots/{warning}/withdraw", "")
   _ = open_ballot("advisory")  // The next customer's raise supersedes this.
-  _ = dismiss([unrest(now())])
-  doubted = unrest(now() - 30h)
+  _ = dismiss([file_unrest(now())])
+  doubted = file_unrest(now() - 30h)
   _ = withdraw_challenge("olga", open_challenge([doubted]))
   _ = cast_on_challenge("ann", open_challenge([doubted]))
   Customer {
@@ -243,7 +245,7 @@ test "without a token, nobody can tell that there's evidence or a pending ballot
   two_worlds.run(with_server, worlds => {
     _ = move_to("watch")
     _ = worlds.secretly(owner: person("ann"), outsiders: [anonymous(), person("stranger")], () => {
-      _ = cast_on_challenge("bo", open_challenge([unrest(now() - 1h)]))
+      _ = cast_on_challenge("bo", open_challenge([file_unrest(now() - 1h)]))
       cast("ann", open_ballot("normal"))
     })
   })

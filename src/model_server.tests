@@ -4,8 +4,8 @@ import json
 import server/scenarios { Reply, start, wait }
 import ./model { Caller, Model, Move, Settings, Step, Summary, levels, members, names }
 import ./observatory {
-  cast, cast_on_challenge, challenge, shown_challenge, withdraw_challenge, now, person, propose,
-  public_level, report, shown, tokens, with_server,
+  cast, cast_on_challenge, challenge, now, person, post_report, propose, public_level, shown,
+  shown_challenge, tokens, with_server, withdraw_challenge,
 }
 
 fn start_with(settings: Settings) {
@@ -41,7 +41,7 @@ fn send(edit ids: Ids, plain: Model, step: Step) -> Bool {
     :pass(minutes) => wait(1m * minutes)
     :restart(settings) => start_with(settings)
     :report(lead, is_unrest) => {
-      reply = report(now() + 1m * lead, is_unrest)
+      reply = post_report(now() + 1m * lead, is_unrest)
       if reply.status() == 400 and reply.text_at("error") == "in_future" { return false }
       return keep_id(edit ids.reports, reply)
     }

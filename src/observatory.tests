@@ -48,8 +48,17 @@ pub fn evidence_body(observed_at: Moment, unrest: Bool, description: Str = "stea
     .finish()
 }
 
-pub fn report(observed_at: Moment, unrest: Bool) -> Reply {
-  person("olga").post("/evidence", evidence_body(observed_at, unrest))
+pub fn post_report(observed_at: Moment, unrest: Bool, observer: Str = "olga") -> Reply {
+  person(observer).post("/evidence", evidence_body(observed_at, unrest))
+}
+
+// These two post a report that has to be accepted, and return its id.
+pub fn file_unrest(observed_at: Moment, observer: Str = "olga") -> Text {
+  post_report(observed_at, unrest: true, observer).text_at("id")
+}
+
+pub fn file_calm(observed_at: Moment, observer: Str = "olga") -> Text {
+  post_report(observed_at, unrest: false, observer).text_at("id")
 }
 
 pub fn propose(name: Str, level: Str) -> Reply {
@@ -77,14 +86,6 @@ pub fn move_to(level: Str) -> Text {
   expect cast("bo", id).text_at("status") == "carried"
   id
 }
-
-// Has an observer file a report, and returns its id.
-pub fn filed(name: Str, observed_at: Moment, unrest: Bool) -> Text {
-  person(name).post("/evidence", evidence_body(observed_at, unrest)).text_at("id")
-}
-
-// Has Olga file a report of unrest, and returns its id.
-pub fn unrest(observed_at: Moment) -> Text { filed("olga", observed_at, unrest: true) }
 
 pub fn challenge_body(reports: [Text], reason: Str = "cloud") -> Text {
   json.object().put("evidence", copy reports).put("reason", reason).finish()

@@ -2,8 +2,8 @@
 import tasks
 import server/scenarios { start }
 import ./observatory {
-  cast, cast_on_challenge, challenge, move_to, now, propose, public_level, refusal, report, shown,
-  tally, tokens, unrest, with_server, withdraw, withdraw_challenge,
+  cast, cast_on_challenge, challenge, file_calm, file_unrest, move_to, now, propose, public_level,
+  refusal, shown, tally, tokens, with_server, withdraw, withdraw_challenge,
 }
 
 with scenarios
@@ -32,7 +32,7 @@ test "a raise can be withdrawn if nobody else's vote in favor counts on it" {
     match why {
       :own_vote => {}
       :changed_mind => _ = cast("ann", id, in_favor: false)
-      :reopened => _ = report(now() - 1h, unrest: false)
+      :reopened => _ = file_calm(now() - 1h)
       :off_duty => start(["SCIENTIST_TOKENS={tokens(["bo", "cy"])}"])
     }
 
@@ -43,7 +43,7 @@ test "a raise can be withdrawn if nobody else's vote in favor counts on it" {
 test "a downgrade or a challenge can be withdrawn though others are in favor" {
   with_server(() => {
     _ = move_to("watch")
-    doubt = challenge("cy", [unrest(now())]).text_at("id")
+    doubt = challenge("cy", [file_unrest(now())]).text_at("id")
     downgrade = propose("cy", "normal").text_at("id")
     _ = cast_on_challenge("ann", doubt)
     _ = cast("ann", downgrade)

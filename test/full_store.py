@@ -8,7 +8,7 @@ import time
 
 from observatory import (
     HUNDRED, LONGEST_TEXT, call, expect, file_unrest, from_now, get, level, on_duty, open_ballot,
-    open_challenge, report, serving, serving_new, vote, vote_at_once,
+    open_challenge, post_report, serving, serving_new, vote, vote_at_once,
 )
 
 
@@ -21,7 +21,7 @@ def fill_store(unrest=False):
     for description in [LONGEST_TEXT, "a"]:
         refused_in_a_row = 0
         for _ in range(50_000):
-            status, _ = report(from_now(minutes=1), unrest, description)
+            status, _ = post_report(from_now(minutes=1), unrest, description)
             assert status in (201, 507), status
             refused_in_a_row = refused_in_a_row + 1 if status == 507 else 0
             if refused_in_a_row == 30:

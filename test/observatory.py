@@ -94,14 +94,14 @@ def from_now(**amount):
     return datetime.now(timezone.utc) + timedelta(**amount)
 
 
-def report(observed_at, unrest=True, description="Ash"):
+def post_report(observed_at, unrest=True, description="Ash"):
     body = {"description": description, "unrest": unrest, "observed_at": observed_at.isoformat()}
     return call("olga", "/evidence", body)
 
 
 def file_unrest(observed_at):
     """Returns the report's id."""
-    return expect(201, report(observed_at))["id"]
+    return expect(201, post_report(observed_at))["id"]
 
 
 def open_ballot(name, to, reason="Ash"):

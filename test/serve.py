@@ -1,7 +1,7 @@
 #!/usr/bin/env python3
 """Runs the built server: the largest inputs, many callers at once, and a kill."""
 from observatory import (
-    HUNDRED, LONGEST_TEXT, at_once, expect, from_now, get, level, on_duty, open_ballot, report,
+    HUNDRED, LONGEST_TEXT, at_once, expect, from_now, get, level, on_duty, open_ballot, post_report,
     serving, serving_new, vote, vote_at_once,
 )
 
@@ -24,7 +24,7 @@ def open_longest_ballot(to):
 
 
 def file_longest_unrest(hours_ago):
-    expect(201, report(from_now(hours=-hours_ago), description=LONGEST_TEXT))
+    expect(201, post_report(from_now(hours=-hours_ago), description=LONGEST_TEXT))
 
 
 with serving_new(DATA="side_by_side", **SETTINGS):
