@@ -3,6 +3,7 @@ import server/scenarios { anonymous, day, start, wait }
 import ./observatory {
   cast, evidence_body, file_calm, file_unrest, listed, move_to, now, open_ballot, person,
   post_report, propose, public_level, refusal, retryable, shown, tally, tokens, with_server,
+  with_short_quiet, withdraw_ballot,
 }
 
 with scenarios
@@ -130,16 +131,9 @@ test "unrest that's reported late blocks a pending downgrade" {
   })
 }
 
-// Raises the level to warning under a quiet period of an hour, and returns a ballot for normal.
-fn open_downgrade() -> Text {
-  start(["QUIET_PERIOD=1h"])
-  _ = move_to("warning")
-  open_ballot("normal")
-}
-
 test "a vote from before an eruption doesn't lower the level" {
-  with_server(() => {
-    id = open_downgrade()
+  with_short_quiet("warning", () => {
+    id = open_ballot("normal")
     _ = cast("ann", id)
     wait(10m)
     erupted_at = now() - 5m
@@ -175,8 +169,8 @@ test "unrest reopens each downgrade that has a vote for or against, and leaves a
 }
 
 test "a later report of no unrest leaves a downgrade's votes standing" {
-  with_server(() => {
-    id = open_downgrade()
+  with_short_quiet("warning", () => {
+    id = open_ballot("normal")
     _ = cast("ann", id)
     wait(10m)
     _ = file_calm(now() - 5m)
@@ -185,8 +179,8 @@ test "a later report of no unrest leaves a downgrade's votes standing" {
 }
 
 test "unrest adds no round to a downgrade without votes, and only one if it's late too" {
-  with_server(() => {
-    id = open_downgrade()
+  with_short_quiet("warning", () => {
+    id = open_ballot("normal")
     _ = file_unrest(now())
     expect tally(shown(id)) == "pending in round 1, 0 to 0"
 
@@ -209,8 +203,8 @@ test "unrest adds no round to a downgrade without votes, and only one if it's la
 }
 
 test "unrest that's dated ahead voids the votes before it was filed, and not those after" {
-  with_server(() => {
-    id = open_downgrade()
+  with_short_quiet("warning", () => {
+    id = open_ballot("normal")
     _ = cast("ann", id)
     wait(1m)
     _ = file_unrest(now() + 3m)
@@ -226,9 +220,7 @@ test "unrest that's dated ahead voids the votes before it was filed, and not tho
 }
 
 test "unrest from a clock that's six minutes fast stops a downgrade, and leaves a raise alone" {
-  with_server(() => {
-    start(["QUIET_PERIOD=1h"])
-    _ = move_to("watch")
+  with_short_quiet("watch", () => {
     (normal, warning) = (open_ballot("normal"), open_ballot("warning"))
     for id in [normal, warning] { _ = cast("ann", id) }
 
@@ -257,8 +249,8 @@ test "unrest from a clock that's six minutes fast stops a downgrade, and leaves 
 }
 
 test "a retried report of unrest doesn't reopen a downgrade again" {
-  with_server(() => {
-    id = open_downgrade()
+  with_short_quiet("warning", () => {
+    id = open_ballot("normal")
     olga = person("olga").with_header("idempotency-key", "k")
     body = evidence_body(now(), unrest: true)
     for round in 1..=2 {
@@ -307,15 +299,14 @@ test "a vote that no longer counts stays on record" {
 test "only its proposer withdraws a ballot, and only while it's pending" {
   with_server(() => {
     id = open_ballot("watch")
-    path = "/ballots/{id}/withdraw"
     _ = cast("ann", id)
-    expect refusal(person("bo").post(path, "")) == "403 not_the_proposer"
-    expect person("ann").post(path, "").text_at("status") == "withdrawn"
+    expect refusal(withdraw_ballot("bo", id)) == "403 not_the_proposer"
+    expect withdraw_ballot("ann", id).text_at("status") == "withdrawn"
     expect refusal(cast("cy", id)) == "409 decided" and public_level() == "normal"
 
     carried = move_to("watch")
-    expect refusal(person("ann").post("/ballots/{carried}/withdraw", "")) == "409 decided"
-    expect refusal(person("ann").post("/ballots/nothing/withdraw", "")) == "404 not_found"
+    expect refusal(withdraw_ballot("ann", carried)) == "409 decided"
+    expect refusal(withdraw_ballot("ann", "nothing")) == "404 not_found"
   })
 }
 
@@ -334,7 +325,7 @@ test "an observer who has a scientist's name can't act as that scientist" {
     id = open_ballot("watch")
     expect refusal(cast("field", id)) == "403 not_a_scientist"
     expect refusal(propose("field", "warning")) == "403 not_a_scientist"
-    expect refusal(person("field").post("/ballots/{id}/withdraw", "")) == "403 not_a_scientist"
+    expect refusal(withdraw_ballot("field", id)) == "403 not_a_scientist"
     expect cast("bo", id).int_at("in_favor") == 1
   })
 }
@@ -410,9 +401,7 @@ test "a proposal that's retried with its key gets the same answer, but only from
 }
 
 test "a new quiet period applies to a pending downgrade, from its next vote" {
-  with_server(() => {
-    start(["QUIET_PERIOD=1h"])
-    _ = move_to("watch")
+  with_short_quiet("watch", () => {
     happened_at = now() - 2h
     a = file_unrest(happened_at)
     id = open_ballot("normal")

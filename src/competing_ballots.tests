@@ -1,28 +1,14 @@
 // What happens to the pending ballots when another carries.
 import server/scenarios { anonymous, start, wait }
 import ./observatory {
-  cast, file_calm, file_unrest, move_to, now, open_ballot, person, propose, public_level, refusal,
-  shown, tally, tokens, with_server,
+  carry, cast, file_calm, file_unrest, listed, move_to, now, open_ballot, person, propose,
+  public_level, refusal, shown, tally, tokens, with_short_quiet, withdraw_ballot,
 }
 
 with scenarios
 
-// Runs a scene with a quiet period of an hour.
-fn with_short_quiet(scene: fn()) {
-  with_server(() => {
-    start(["QUIET_PERIOD=1h"])
-    scene()
-  })
-}
-
-fn carry(id: Str) {
-  _ = cast("ann", id)
-  expect cast("bo", id).text_at("status") == "carried"
-}
-
-fn pending_ids() -> List<Text> {
-  pending = person("olga").get("/ballots/pending")
-  List.filled_by(pending.int_at("ballots.size"), at => pending.text_at("ballots.{at}.id"))
+fn pending_ballots() -> List<Text> {
+  listed(person("olga").get("/ballots/pending"), "ballots", "id")
 }
 
 // Ann proposes advisory, and Cy proposes warning and votes for it. Five minutes later, advisory
@@ -37,10 +23,10 @@ fn carry_advisory_first() -> (Text, Text) {
 }
 
 test "a raise stays open with its votes when a lower one carries" {
-  with_short_quiet(() => {
+  with_short_quiet("normal", () => {
     (_, warning) = carry_advisory_first()
     kept = shown(warning)
-    expect pending_ids() == [warning] and tally(kept) == "pending in round 1, 1 to 0"
+    expect pending_ballots() == [warning] and tally(kept) == "pending in round 1, 1 to 0"
     expect kept.text_at("from_level") == "normal" and kept.json_at("decided_at") == "null"
 
     wait(5m)
@@ -50,12 +36,12 @@ test "a raise stays open with its votes when a lower one carries" {
 }
 
 test "a raise outlasts several ballots, and their votes don't count toward it" {
-  with_short_quiet(() => {
+  with_short_quiet("normal", () => {
     (advisory, watch, warning) =
       (open_ballot("advisory"), open_ballot("watch"), open_ballot("warning"))
     for id in [watch, warning] { _ = cast("cy", id) }
     carry(advisory)
-    expect pending_ids() == [warning, watch]
+    expect pending_ballots() == [warning, watch]
 
     expect cast("ann", watch).text_at("status") == "carried" and public_level() == "watch"
     expect tally(shown(warning)) == "pending in round 1, 1 to 0"
@@ -66,8 +52,7 @@ test "a raise outlasts several ballots, and their votes don't count toward it" {
 }
 
 test "a downgrade that carries supersedes another downgrade, and leaves a raise open" {
-  with_short_quiet(() => {
-    _ = move_to("watch")
+  with_short_quiet("watch", () => {
     (normal, advisory, warning) =
       (open_ballot("normal"), open_ballot("advisory"), open_ballot("warning"))
     for id in [advisory, warning] { _ = cast("cy", id) }
@@ -81,7 +66,7 @@ test "a downgrade that carries supersedes another downgrade, and leaves a raise 
 }
 
 test "a raise that the level has passed can't lower it during unrest" {
-  with_short_quiet(() => {
+  with_short_quiet("normal", () => {
     (watch, warning) = (open_ballot("watch"), open_ballot("warning"))
     _ = cast("cy", watch)
     _ = move_to("advisory")
@@ -98,7 +83,7 @@ test "a raise that the level has passed can't lower it during unrest" {
 }
 
 test "only evidence that predates a vote reopens a raise that stayed open" {
-  with_short_quiet(() => {
+  with_short_quiet("normal", () => {
     ten = now()
     (advisory, warning) = carry_advisory_first()
     decided = shown(advisory).body
@@ -121,7 +106,7 @@ test "only evidence that predates a vote reopens a raise that stayed open" {
 }
 
 test "a raise that was reopened keeps its round, and the report that began it" {
-  with_short_quiet(() => {
+  with_short_quiet("normal", () => {
     warning = open_ballot("warning")
     _ = cast("cy", warning)
     late = file_unrest(now() - 5m)
@@ -134,12 +119,11 @@ test "a raise that was reopened keeps its round, and the report that began it" {
 }
 
 test "a raise that stayed open holds its level until its proposer withdraws it" {
-  with_short_quiet(() => {
+  with_short_quiet("normal", () => {
     (_, warning) = carry_advisory_first()
-    path = "/ballots/{warning}/withdraw"
     expect refusal(propose("bo", "warning")) == "409 already_proposed"
-    expect refusal(person("bo").post(path, "")) == "403 not_the_proposer"
-    expect person("cy").post(path, "").text_at("status") == "withdrawn"
+    expect refusal(withdraw_ballot("bo", warning)) == "403 not_the_proposer"
+    expect withdraw_ballot("cy", warning).text_at("status") == "withdrawn"
 
     again = propose("bo", "warning")
     expect again.status() == 201 and again.text_at("from_level") == "advisory"
@@ -148,7 +132,7 @@ test "a raise that stayed open holds its level until its proposer withdraws it" 
 }
 
 test "a raise that stays open keeps its votes against, and can be rejected" {
-  with_short_quiet(() => {
+  with_short_quiet("normal", () => {
     (advisory, warning) = (open_ballot("advisory"), open_ballot("warning"))
     _ = cast("ann", warning, in_favor: false)
     carry(advisory)
@@ -159,7 +143,7 @@ test "a raise that stays open keeps its votes against, and can be rejected" {
 }
 
 test "a raise stays open across restarts, and loses the vote of a scientist who goes off duty" {
-  with_short_quiet(() => {
+  with_short_quiet("normal", () => {
     (_, warning) = carry_advisory_first()
     start([])
     expect tally(shown(warning)) == "pending in round 1, 1 to 0"
@@ -174,7 +158,7 @@ test "a raise stays open across restarts, and loses the vote of a scientist who 
 }
 
 test "a raise doesn't carry along with another, even if it has the votes for a new quorum" {
-  with_short_quiet(() => {
+  with_short_quiet("normal", () => {
     (advisory, warning) = (open_ballot("advisory"), open_ballot("warning"))
     _ = cast("cy", warning)
     start(["QUORUM=1"])
@@ -185,8 +169,7 @@ test "a raise doesn't carry along with another, even if it has the votes for a n
 }
 
 test "a raise outlasts moves both ways, even a raise to below where it was proposed from" {
-  with_short_quiet(() => {
-    _ = move_to("watch")
+  with_short_quiet("watch", () => {
     warning = open_ballot("warning")
     was = cast("cy", warning).body
     for level in ["normal", "advisory", "watch", "advisory"] {

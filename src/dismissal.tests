@@ -5,19 +5,10 @@ import server/scenarios { Reply, start, wait }
 import ./observatory {
   cast, cast_on_challenge, challenge, dismiss, file_calm, file_unrest, move_to, now, open_ballot,
   open_challenge, person, public_level, shown, shown_challenge, standing, tally, tokens,
-  with_server, withdraw_challenge,
+  with_short_quiet, withdraw_challenge,
 }
 
 with scenarios
-
-// Runs a scene at this level, with a quiet period of an hour. It's given the time that it begins.
-fn with_level(level: Str, scene: fn(Moment)) {
-  with_server(() => {
-    start(["QUIET_PERIOD=1h"])
-    _ = move_to(level)
-    scene(now())
-  })
-}
 
 fn block(reply: Reply, prefix: Str = "") -> Text {
   "{reply.json_at("{prefix}blocked_by")} until {reply.json_at("{prefix}blocked_until")}".replace(
@@ -31,7 +22,8 @@ fn policy() -> Reply { person("olga").get("/policy") }
 fn downgrades_block() -> Text { block(policy(), "downgrades_") }
 
 test "a dismissal shortens the wait, and the downgrade still needs a vote after that" {
-  with_level("warning", ten => {
+  with_short_quiet("warning", () => {
+    ten = now()
     (a, b) = (file_unrest(ten - 30m), file_unrest(ten))
     wait(5m)
     ballot = open_ballot("normal")
@@ -58,7 +50,8 @@ test "a dismissal shortens the wait, and the downgrade still needs a vote after 
 }
 
 test "votes that a dismissed report cleared don't come back" {
-  with_level("warning", ten => {
+  with_short_quiet("warning", () => {
+    ten = now()
     ballot = open_ballot("normal")
     _ = cast("ann", ballot)
     wait(10m)
@@ -77,7 +70,8 @@ test "votes that a dismissed report cleared don't come back" {
 }
 
 test "reports that tie are dismissed one by one, and one that's filed again counts again" {
-  with_level("warning", ten => {
+  with_short_quiet("warning", () => {
+    ten = now()
     (a, b) = (file_unrest(ten), file_unrest(ten, observer: "omar"))
     expect downgrades_block() == "{b} until {ten + 1h}"
     id = challenge("omar", [b]).text_at("id")
@@ -93,7 +87,8 @@ test "reports that tie are dismissed one by one, and one that's filed again coun
 }
 
 test "a challenge outlasts a ballot and a change of scientists, and a dismissal outlasts a restart" {
-  with_level("watch", ten => {
+  with_short_quiet("watch", () => {
+    ten = now()
     a = file_unrest(ten)
     id = open_challenge([a])
     voted = cast_on_challenge("cy", id)
@@ -113,7 +108,8 @@ test "a challenge outlasts a ballot and a change of scientists, and a dismissal 
 }
 
 test "a dismissal erases nothing, and leaves ballots and other challenges as they were" {
-  with_level("watch", ten => {
+  with_short_quiet("watch", () => {
+    ten = now()
     (early, a, b) = (file_unrest(ten - 2h), file_unrest(ten), file_calm(ten))
     (downgrade, raise, other) =
       (open_ballot("normal"), open_ballot("warning"), open_challenge([early]))
@@ -133,7 +129,8 @@ test "a dismissal erases nothing, and leaves ballots and other challenges as the
 // This shortage leaves no reserve even for a raise, so test/full_store.py tries a real one too.
 test "a full store doesn't take a change to a challenge for a removal" {
   size = each(1, 200)
-  with_level("watch", ten => {
+  with_short_quiet("watch", () => {
+    ten = now()
     ids = List.filled_by(size + 2, _ => file_unrest(ten))
     (id, unvoted) = (open_challenge(ids[2..]), open_challenge([ids[1]]))
     _ = cast_on_challenge("ann", id)

@@ -7,7 +7,7 @@ import server/two_worlds
 import ./observatory {
   cast, cast_on_challenge, challenge, dismiss, evidence_body, file_unrest, move_to, now,
   open_ballot, open_challenge, person, post_report, propose, public_level, retryable, shown,
-  shown_challenge, standing, tally, with_server, withdraw_challenge,
+  shown_challenge, standing, tally, with_server, withdraw_ballot, withdraw_challenge,
 }
 
 with scenarios
@@ -201,7 +201,7 @@ fn set_up(name: Str) -> Customer {
   _ = cast("bo", id)
   _ = olga.post("/evidence", evidence_body(now() - 30h, unrest: true, description: name))
   for voter in ["ann", "bo"] { _ = cast(voter, id, round: 2) }
-  _ = ann.post("/ballots/{warning}/withdraw", "")
+  _ = withdraw_ballot("ann", warning)
   _ = open_ballot("advisory")  // The next customer's raise supersedes this.
   _ = dismiss([file_unrest(now())])
   doubted = file_unrest(now() - 30h)
@@ -230,10 +230,13 @@ test "each route refuses strangers and the wrong role" {
 test "proposing and withdrawing refuse strangers and observers" {
   with_server(() => {
     id = open_ballot("watch")
-    for (client, status) in [(anonymous(), 401), (person("stranger"), 401), (person("olga"), 403)] {
-      expect client.post("/ballots", `{"level":"warning","reason":"ash"}`).status() == status
-      expect client.post("/ballots/{id}/withdraw", "").status() == status
+    for (name, status) in [("stranger", 401), ("olga", 403)] {
+      expect propose(name, "warning").status() == status
+        and withdraw_ballot(name, id).status() == status
     }
+
+    expect anonymous().post("/ballots", `{"level":"warning","reason":"ash"}`).status() == 401
+    expect anonymous().post("/ballots/{id}/withdraw", "").status() == 401
   })
 }
 

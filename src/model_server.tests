@@ -5,7 +5,7 @@ import server/scenarios { Reply, start, wait }
 import ./model { Caller, Model, Move, Settings, Step, Summary, levels, members, names }
 import ./observatory {
   cast, cast_on_challenge, challenge, now, person, post_report, propose, public_level, shown,
-  shown_challenge, tokens, with_server, withdraw_challenge,
+  shown_challenge, tokens, with_server, withdraw_ballot, withdraw_challenge,
 }
 
 fn start_with(settings: Settings) {
@@ -54,7 +54,7 @@ fn send(edit ids: Ids, plain: Model, step: Step) -> Bool {
     }
     :withdraw(who, rank) => {
       at = plain.latest(rank) else return false
-      return is_accepted(person(names[who]).post("/ballots/{ids.ballots[at]}/withdraw", ""))
+      return is_accepted(withdraw_ballot(names[who], ids.ballots[at]))
     }
     :challenge(caller, picked) => {
       reports = plain.picked_reports(picked).map(at => ids.reports[at])

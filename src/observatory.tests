@@ -29,6 +29,15 @@ pub fn with_server(scene: fn()) {
   })
 }
 
+// Runs a scene that begins at this level, with a quiet period of an hour.
+pub fn with_short_quiet(level: Str, scene: fn()) {
+  with_server(() => {
+    start(["QUIET_PERIOD=1h"])
+    if level != "normal" { _ = move_to(level) }
+    scene()
+  })
+}
+
 pub fn person(name: Str) -> TestClient {
   as_user(name).with_header("authorization", "Bearer {token(name)}")
 }
@@ -77,13 +86,20 @@ pub fn cast(name: Str, id: Str, in_favor: Bool = true, round: Int = 1) -> Reply 
   )
 }
 
-pub fn withdraw(name: Str, id: Str) -> Reply { person(name).post("/ballots/{id}/withdraw", "") }
+pub fn withdraw_ballot(name: Str, id: Str) -> Reply {
+  person(name).post("/ballots/{id}/withdraw", "")
+}
+
+// Has Ann and Bo vote for a ballot, which has to carry.
+pub fn carry(id: Str) {
+  _ = cast("ann", id)
+  expect cast("bo", id).text_at("status") == "carried"
+}
 
 // Proposes a level and carries it, and returns the ballot's id.
 pub fn move_to(level: Str) -> Text {
   id = open_ballot(level)
-  _ = cast("ann", id)
-  expect cast("bo", id).text_at("status") == "carried"
+  carry(id)
   id
 }
 

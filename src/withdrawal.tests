@@ -3,7 +3,7 @@ import tasks
 import server/scenarios { start }
 import ./observatory {
   cast, cast_on_challenge, challenge, file_calm, file_unrest, move_to, now, propose, public_level,
-  refusal, shown, tally, tokens, with_server, withdraw, withdraw_challenge,
+  refusal, shown, tally, tokens, with_server, withdraw_ballot, withdraw_challenge,
 }
 
 with scenarios
@@ -12,13 +12,13 @@ test "a proposer can't take away another scientist's vote for a raise" {
   with_server(() => {
     id = propose("cy", "warning").text_at("id")
     was = cast("ann", id).body
-    expect refusal(withdraw("bo", id)) == "403 not_the_proposer"
-    expect refusal(withdraw("cy", id)) == "409 has_support" and shown(id).body == was
+    expect refusal(withdraw_ballot("bo", id)) == "403 not_the_proposer"
+    expect refusal(withdraw_ballot("cy", id)) == "409 has_support" and shown(id).body == was
 
     _ = cast("cy", id, in_favor: false)
-    expect refusal(withdraw("cy", id)) == "409 has_support"
+    expect refusal(withdraw_ballot("cy", id)) == "409 has_support"
     expect tally(cast("bo", id)) == "carried in round 1, 2 to 1" and public_level() == "warning"
-    expect refusal(withdraw("cy", id)) == "409 decided"
+    expect refusal(withdraw_ballot("cy", id)) == "409 decided"
   })
 }
 
@@ -36,7 +36,7 @@ test "a raise can be withdrawn if nobody else's vote in favor counts on it" {
       :off_duty => start(["SCIENTIST_TOKENS={tokens(["bo", "cy"])}"])
     }
 
-    expect withdraw("cy", id).text_at("status") == "withdrawn"
+    expect withdraw_ballot("cy", id).text_at("status") == "withdrawn"
   })
 }
 
@@ -48,7 +48,7 @@ test "a downgrade or a challenge can be withdrawn though others are in favor" {
     _ = cast_on_challenge("ann", doubt)
     _ = cast("ann", downgrade)
     expect tally(withdraw_challenge("cy", doubt)) == "withdrawn in round 1, 1 to 0"
-    expect tally(withdraw("cy", downgrade)) == "withdrawn in round 1, 1 to 0"
+    expect tally(withdraw_ballot("cy", downgrade)) == "withdrawn in round 1, 1 to 0"
   })
 }
 
@@ -56,7 +56,7 @@ test "when a withdrawal races a vote for a raise, a vote that's accepted still c
   with_server(() => {
     id = propose("cy", "warning").text_at("id")
     (voted, withdrawn) =
-      simulate(only: [], () => tasks.all(() => cast("ann", id), () => withdraw("cy", id)))
+      simulate(only: [], () => tasks.all(() => cast("ann", id), () => withdraw_ballot("cy", id)))
     seen = (voted.status(), withdrawn.status(), tally(shown(id)))
     expect seen == (200, 409, "pending in round 1, 1 to 0")
       or seen == (409, 200, "withdrawn in round 1, 0 to 0")
@@ -69,7 +69,7 @@ test "a raise keeps its support through another ballot and a restart" {
     _ = cast("ann", id)
     _ = move_to("advisory")
     start([])
-    expect refusal(withdraw("cy", id)) == "409 has_support"
+    expect refusal(withdraw_ballot("cy", id)) == "409 has_support"
     expect tally(cast("bo", id)) == "carried in round 1, 2 to 0" and public_level() == "warning"
   })
 }
