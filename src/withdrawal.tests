@@ -1,12 +1,26 @@
-// When a proposer may withdraw something that others have voted on.
+// Who may withdraw a proposal, and when others' votes prevent it.
 import tasks
 import server/scenarios { start }
 import ./observatory {
-  cast, cast_on_challenge, challenge, file_calm, file_unrest, move_to, now, propose, public_level,
-  refusal, shown, tally, tokens, with_server, withdraw_ballot, withdraw_challenge,
+  cast, cast_on_challenge, challenge, file_calm, file_unrest, move_to, now, open_ballot, propose,
+  public_level, refusal, shown, tally, tokens, with_server, withdraw_ballot, withdraw_challenge,
 }
 
 with scenarios
+
+test "only its proposer withdraws a ballot, and only while it's pending" {
+  with_server(() => {
+    id = open_ballot("watch")
+    _ = cast("ann", id)
+    expect refusal(withdraw_ballot("bo", id)) == "403 not_the_proposer"
+    expect withdraw_ballot("ann", id).text_at("status") == "withdrawn"
+    expect refusal(cast("cy", id)) == "409 decided" and public_level() == "normal"
+
+    carried = move_to("watch")
+    expect refusal(withdraw_ballot("ann", carried)) == "409 decided"
+    expect refusal(withdraw_ballot("ann", "nothing")) == "404 not_found"
+  })
+}
 
 test "a proposer can't take away another scientist's vote for a raise" {
   with_server(() => {
