@@ -118,10 +118,11 @@ ballots come in pages: pass `?limit=` (up to 200), and a page's `next` as `?from
   fill the memory, with about 40,000 of the longest reports for each 256 MB. Writes then get 507 until
   the operator raises `STET_MEMORY`. Just short of that, a long report of unrest can be refused while
   a downgrade's votes still fit.
-- A full store keeps a small reserve for proposing a raise and voting on one. While that lasts, a
-  raise takes up to 128 voters in a round, for and against. The 129th gets 507, and so may the 65th if
-  their name is over 96 bytes. So may a vote with an `Idempotency-Key`, or a proposal whose reason is
-  over about 1,000 bytes, so try again with no key and a short reason.
+- A full store keeps a small reserve for proposing a raise and voting on one, and never for a
+  downgrade or a challenge. While that lasts, a raise takes up to 128 voters in a round, for and
+  against. The 129th gets 507, and so may the 65th if their name is over 96 bytes. So may a vote with
+  an `Idempotency-Key`, or a proposal whose reason is over about 1,000 bytes. After a 507, try again
+  with no key and a short reason.
 - When memory is short, a retry with an `Idempotency-Key` can get 409 `already_done` in place of its
   first answer, though its write was saved. A page of long reports can get 503, so ask for fewer.
 - A report reopens all of its stale challenges in one change, which takes about a quarter of a second

@@ -1,9 +1,9 @@
 // A volcano observatory's alert level, set by ballot. A start either creates an observatory or
 // serves one.
 //
-// NOTES.md lists the rules that must always hold. `State.rules` in state_rules.stet holds every
-// change to those about the stored data. Those about starts are kept here, with data_folder.stet,
-// and the one about unrest that's dated ahead is kept in evidence_routes.stet.
+// NOTES.md lists the rules that must always hold. `State.rules` in state_rules.stet checks every
+// change against those about the stored data. Those about starts are kept here and in
+// data_folder.stet, and the one about unrest that's dated ahead is kept in evidence_routes.stet.
 
 import cores
 import net

@@ -1,5 +1,5 @@
-// A model that's written from the words of the spec and NOTES.md, and calls none of the code. It
-// keeps plain histories, and works out counts and quiet from them each time.
+// A model that's written from the words of the spec, README.md and NOTES.md, and calls none of the
+// code. It keeps plain histories, and works out counts and quiet from them each time.
 
 pub const names: List<Text> = ["ann", "bo", "cy", "di"]
 pub const levels: List<Text> = ["normal", "advisory", "watch", "warning"]
