@@ -126,16 +126,7 @@ fn State.dismiss(edit self, reports: [Text], challenge_id: Str) {
 
   claim @knows_last_unrest() and @accounts_for_unrest()
 
-  for done, id in reports {
-    invariant every other: Text {
-      is_marked(
-        (old @evidence).row(other),
-        @evidence.row(other),
-        reports[..done].has(other),
-        challenge_id,
-      )
-    }
-
+  for id in reports {
     _ = @evidence.update(id, report => report.dismissed_by = challenge_id)
   }
 
